@@ -1,0 +1,13 @@
+# Notes
+
+## Open questions about the spec
+- **What is the key of a record that holds a NaN?** It isn't equal to itself, so no key can make "equal keys exactly when equal" true of it. Here every NaN counts as one value, so such a record can be inserted and found like any other. 0.0 and -0.0 are equal, and share a key.
+- **How much may an exclusion proof show of another record?** The spec wants it to show where the path diverges, and also not to hand over the set. If a query ends at another record's leaf, the proof has a hash of that leaf's path, and not the path, which would spell the record out. So it shows the leaf at which the paths part, but not the nibble within that leaf.
+
+## Rules that must always hold
+1. Two records have the same key exactly when they're equal.
+2. The same records give the same root, in whatever order and however often they were inserted.
+3. I can always get a proof that verifies: of inclusion if the record is in the set, and of exclusion if it isn't.
+4. Nobody can convince me that an absent record is in the set, or that a present one isn't, short of finding a SHA-256 collision.
+5. No extension node has an empty path, and no branch node has fewer than two children.
+6. If I'm handed a verified value, the package checked a proof of that record against that root.
