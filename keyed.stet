@@ -4,6 +4,7 @@
 // can't be taken for another value's. README.md describes the same format in words.
 
 import type_parts { Array, Refused }
+import ./canonical { Canonical }
 
 // The members are internal, since a key that was written by hand could give two records one key.
 pub trait Keyed reads {
@@ -151,6 +152,20 @@ spec fn after(bytes: [u8], count: Int) -> [u8] {
   if 0 <= count <= bytes.size { bytes[count..] } else { [] }
 }
 
+// ## Types that have a canonical form
+
+// This comes before the blocks for parts, so that a record's own form is used if it has one.
+every Canonical of Keyed is Keyed {
+  spec fn encoding(self) -> List<u8> { @canonical().encoding() }
+  fn put_key(self, edit out: List<u8>) { @canonical().put_key(edit out) }
+
+  spec fn is_unambiguous(self, other: Self, bytes: [u8]) -> Bool {
+    claim if both_start(self, other, bytes) { identical(self, other) }
+
+    @canonical().is_unambiguous(other.canonical(), bytes)
+  }
+}
+
 // ## Types that are made of parts
 
 every record of Keyed is Keyed {
@@ -189,6 +204,10 @@ every record of Keyed is Keyed {
 fn check_record<R: record of Keyed>() -> Bool {
   if not R.facts.skipped.is_empty() {
     fail Refused { message: "{R.facts.name} skips a field, so unequal records would share a key." }
+  }
+
+  if R.facts.has_line<Equal>() {
+    fail Refused { message: "{R.facts.name} has a line for Equal, so give it one for Canonical." }
   }
 
   true

@@ -2,10 +2,15 @@
 
 pub module
 
+import ./canonical
 import ./keyed
 
 // A type that has a canonical key. Most have one with no line of their own.
 pub trait Keyed = keyed.Keyed
+
+// Gives a key to a type that has its own `equals`. Two of its values must be equal exactly when
+// their canonical forms are.
+pub trait Canonical = canonical.Canonical
 
 // Returns a record's canonical key. Two records of one type have equal keys exactly when they're
 // equal.

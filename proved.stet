@@ -15,6 +15,10 @@ pub data Sample {
   corner: [u16; 2],
   share: Share?,
   tenure: Tenure,
+  balance: Int,
+  offsets: (i8, i16, i32),
+  is_listed: Bool,
+  grade: Char,
 }
 
 pub proof fn keys_are_equal_exactly_when_records_are(a: Sample, b: Sample) {

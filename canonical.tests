@@ -1,0 +1,88 @@
+import codec
+
+fn hex_key<T: Keyed>(record: T) -> Text { codec.hex(keyed.key(record)) }
+
+fn keys_agree<T: Keyed + Equal>(a: T, b: T) -> Bool {
+  (first, second) = (keyed.key(a), keyed.key(b))
+  if a == b { first == second } else { not first.starts_with(second) }
+}
+
+type Usd = Decimal(2)
+
+test "each kind of number has a fixed width" {
+  expect hex_key((i8(-1), i16(-2), i32(-3))) == "ff" + "fffe" + "fffffffd"
+  expect hex_key(-4) == "fffffffffffffffc"
+  expect hex_key(i128(-5)) == "fffffffffffffffffffffffffffffffb"
+  expect hex_key((true, false, Char('A'))) == "01" + "00" + "00000041"
+  expect hex_key((F32(1.0), F64(-2.0))) == "3f800000" + "c000000000000000"
+  expect hex_key<Usd>(2.56) == "0000000000000100"
+}
+
+type Price = Usd where it > 0
+type Sheet { rows: List<Text> }
+type Row = index of Sheet.rows
+
+test "a refined type, an index and a borrow are keyed like what they stand for" {
+  expect hex_key<Price>(2.56) == hex_key(256) and hex_key<Size>(7) == hex_key(7)
+  expect hex_key(Row(7)) == hex_key(7)
+  expect hex_key<Str>("ab") == hex_key<Text>("ab") and hex_key("ab".bytes) == hex_key("ab")
+}
+
+test "the two zeros share a key, and so do all NaNs" {
+  expect hex_key(F64.from_bits(1 << 63)) == hex_key(0.0)
+  expect hex_key(F32.from_bits(1 << 31)) == hex_key(F32(0.0))
+  expect hex_key(F64.from_bits(0xfff0_0000_0000_0001)) == "7ff8000000000000"
+  expect hex_key(F32.from_bits(0xff80_0001)) == "7fc00000"
+}
+
+test "times and ids are keyed by their numbers" {
+  expect hex_key((1ms, Moment.from_ms(2))) == "00000000000003e8" + "00000000000007d0"
+  expect hex_key(time.Date.read("1970-01-03") else panic("a date")) == "0000000000000002"
+  expect hex_key(time.TimeOfDay.read("00:00:01") else panic("a time")) == "00000000000003e8"
+  expect hex_key(time.Timestamp.read("1970-01-01T00:00:01.000000002Z") else panic("a time"))
+    == "0000000000000001" + "0000000000000002"
+  expect hex_key(uuid.Uuid.read("00112233-4455-6677-8899-aabbccddeeff") else panic("an id"))
+    == "00112233445566778899aabbccddeeff"
+}
+
+test "a Set's or a Map's key doesn't depend on its order, and a Deque's does" {
+  expect hex_key(Set.of([u8(2), 1]))
+    == "0000000000000002" + "0000000000000001" + "01" + "0000000000000001" + "02"
+  expect hex_key(Map.of_pairs([(1, 5), (2, 6)])) == hex_key(Map.of_pairs([(2, 6), (1, 5)]))
+  expect hex_key(Map.of_pairs([(1, 5), (2, 6)])) != hex_key(Map.of_pairs([(1, 6), (2, 5)]))
+
+  var forward = Deque<Int>(), backward = Deque<Int>()
+  for n in [1, 2] {
+    forward.push_back(n)
+    backward.push_front(n)
+  }
+
+  expect hex_key(forward) != hex_key(backward)
+}
+
+data Assorted { wide: i128, price: Usd, at: Moment, seen: Set<Bool>, stock: Map<Bool, Text> }
+
+test "unequal values' keys differ, and neither starts with the other" (a: Assorted, b: Assorted) {
+  expect keys_agree(a.wide, b.wide) and keys_agree(a.price, b.price) and keys_agree(a.at, b.at)
+  expect keys_agree(a.seen, b.seen) and keys_agree(a.stock, b.stock) and keys_agree(a, b)
+}
+
+test "floats have equal keys when they're equal, or both NaN" (a: F64, b: F64, c: F32, d: F32) {
+  expect (hex_key(a) == hex_key(b)) == (a == b or (a.is_nan() and b.is_nan()))
+  expect (hex_key(c) == hex_key(d)) == (c == d or (c.is_nan() and d.is_nan()))
+}
+
+type Handle { text: Text }
+
+Handle is Equal {
+  fn equals(self, other: Self) -> Bool { @text.lower_ascii() == other.text.lower_ascii() }
+}
+
+Handle is Canonical {
+  fn canonical(self) -> Text { @text.lower_ascii() }
+}
+
+test "a type with its own equality is keyed by its canonical form" (a: Handle, b: Handle) {
+  expect hex_key(Handle { text: "Ada" }) == hex_key(Handle { text: "aDA" })
+  expect keys_agree(a, b)
+}
