@@ -1,0 +1,26 @@
+// A step is a node with hashes in place of what's below it. It's what a node's digest is the hash
+// of, and what a proof is made of.
+
+import sha256
+import ./keyed { Keyed }
+import ./nibbles { Nibble }
+
+pub type Digest = [u8; 32]
+
+// A leaf has only the hash of its path. The path itself would give the leaf's record away to anyone
+// whose query ended there.
+pub type Step = empty | leaf(Digest) | extension(List<Nibble>, Digest) | branch(List<Digest?>)
+
+// Hashes a step or a path by its own canonical key, so that unequal ones never hash the same bytes.
+pub fn hash<T: Keyed>(value: T) -> Digest {
+  claim result == hash_of(value)
+
+  sha256.sha256(keyed.key(value))
+}
+
+// The `else` is for a key that's too large for any program to hold.
+pub spec fn hash_of<T: Keyed>(value: T) -> Digest {
+  opaque
+  bytes = value.encoding()
+  if bytes.size <= 1 << 48 { sha256.sha256(bytes) } else { [0; 32] }
+}

@@ -1,0 +1,210 @@
+// The trie itself, as a set of paths. No path may be the start of another, which is true of the
+// keys of any one type. So paths only end at leaves, and a branch has no value of its own.
+
+import ./nibbles { Nibble }
+import ./step { Digest, Step, hash, hash_of }
+
+// A set of paths, which is none if it's empty.
+pub type Tree = Box<Node>?
+
+// A leaf has the rest of one path, and an extension has a run that all the paths below it share.
+pub type Shape = leaf(List<Nibble>) | extension(List<Nibble>, Box<Node>) | branch(List<Tree>)
+
+// A new node has no cached digest until `cache_digests`, so a batch of inserts hashes it only once.
+pub type Node { pub readonly shape: Shape, cached: Digest? = none }
+  claim is_compact(@shape)
+  claim if @cached is some(digest) { digest == hash_of(step_of(@shape)) }
+
+// An extension leads to a branch, so that each set of paths has just one tree.
+pub spec fn is_compact(shape: Shape) -> Bool {
+  match shape {
+    :leaf(_) => true
+    :extension(run, child) => run.size > 0 and child.shape is :branch(_)
+    :branch(children) => children.size == 16 and children.count(child => child is not none) >= 2
+  }
+}
+
+// A path of any size, for claims about all paths.
+pub spec data Query { path: List<Nibble> }
+
+pub spec fn holds(tree: Tree, path: [Nibble]) -> Bool { tree is some(node) and node.holds(path) }
+
+pub spec fn Node.holds(self, path: [Nibble]) -> Bool {
+  match @shape {
+    :leaf(rest) => path == rest
+    :extension(run, child) => run.is_prefix_of(path) and child.holds(path[run.size..])
+    :branch(children) =>
+      path.size > 0 and children.get(path[0]) is some(some(child)) and child.holds(path[1..])
+  }
+}
+
+pub spec fn hold_the_same(a: Node, b: Node) -> Bool {
+  every query: Query { a.holds(query.path) == b.holds(query.path) }
+}
+
+proof fn agree_on(a: Node, b: Node, path: [Nibble]) {
+  require hold_the_same(a, b)
+
+  claim a.holds(path) == b.holds(path)
+
+  query = Query { path }
+  prove a.holds(query.path) == b.holds(query.path)
+}
+
+pub fn has(tree: Tree, path: [Nibble]) -> Bool {
+  claim result == holds(tree, path)
+
+  some(top) = tree else return false
+  var node: read Node = top, rest = path
+  loop {
+    invariant node.holds(rest) == holds(tree, path)
+
+    match node.shape {
+      :leaf(ending) => return rest == ending
+      :extension(run, child) => {
+        rest = rest.strip_prefix(run) else return false
+        node = child
+      }
+      :branch(children) => {
+        nibble = rest.first() else return false
+        some(child) = children[nibble] else return false
+        rest = rest[1..]
+        node = child
+      }
+    }
+  }
+}
+
+// Returns a tree that has `path` as well.
+// allow(deep-input): to be n branches deep, a tree needs n keys that average n / 4 bytes or more.
+pub fn with_path(take tree: Tree, path: [Nibble]) -> Box<Node> {
+  claim every query: Query {
+    result.holds(query.path) == (query.path == path or holds(old tree, query.path))
+  }
+
+  claim if (old tree)?.shape is some(:branch(_)) { result.shape is :branch(_) }
+  claim terminates
+  decreases path.size
+
+  node = take tree else return boxed(:leaf(copy path))
+  Node { shape, .. } = take node.value
+  match take shape {
+    :leaf(rest) => {
+      if rest == path { return boxed(:leaf(rest)) }
+      at = first_difference(path, rest)
+      fork(path, at, rest[at], boxed(:leaf(copy rest[at + 1..])))
+    }
+    :extension(run, child) => {
+      if path.strip_prefix(run) is some(rest) {
+        return boxed(:extension(run, with_path(child, rest)))
+      }
+
+      at = first_difference(path, run)
+      fork(path, at, run[at], extended(run[at + 1..], child))
+    }
+    :branch(children) => {
+      nibble = path.first() else paths_overlap()
+      var grown = children
+      grown[nibble] = with_path(grown[nibble].take(), path[1..])
+      boxed(:branch(grown))
+    }
+  }
+}
+
+fn first_difference(a: [Nibble], b: [Nibble]) -> Size {
+  claim result < a.size and result < b.size and a[..result] == b[..result]
+  claim a[result] != b[result]
+
+  at = a.common_prefix(b).size
+  if at == a.size or at == b.size { paths_overlap() }
+  at
+}
+
+fn paths_overlap() -> never { panic("no key of a type is the start of another") }
+
+// Returns a tree that follows `path` up to `at`, and there branches into the rest of it and
+// `other`.
+fn fork(path: [Nibble], at: Size, other_nibble: Nibble, take other: Box<Node>) -> Box<Node> {
+  require at < path.size, path[at] != other_nibble
+
+  var children = List<Tree>.filled(16, none)
+  children[path[at]] = boxed(:leaf(copy path[at + 1..]))
+  children[other_nibble] = other
+  extended(path[..at], boxed(:branch(children)))
+}
+
+// Puts a run of nibbles above a branch.
+fn extended(run: [Nibble], take branch: Box<Node>) -> Box<Node> {
+  proved require branch.shape is :branch(_)
+
+  if run.is_empty() { branch } else { boxed(:extension(copy run, branch)) }
+}
+
+fn boxed(take shape: Shape) -> Box<Node> {
+  proved require is_compact(shape)
+
+  Box.of(Node { shape })
+}
+
+// ## Digests
+
+pub spec fn top_step_of(tree: Tree) -> Step {
+  if tree is some(top) { step_of(top.shape) } else { :empty }
+}
+
+pub spec fn step_of(shape: Shape) -> Step {
+  match shape {
+    :leaf(rest) => :leaf(hash_of(rest))
+    :extension(run, child) => :extension(run, hash_of(step_of(child.shape)))
+    :branch(children) => :branch(children.map(slot => digest_in(slot)))
+  }
+}
+
+pub spec fn digest_in(slot: Tree) -> Digest? {
+  if slot is some(child) { hash_of(step_of(child.shape)) } else { none }
+}
+
+pub fn root_digest(tree: Tree) -> Digest {
+  claim result == hash_of(top_step_of(tree))
+
+  if tree is some(top) { top.digest() } else { hash(Step.empty) }
+}
+
+fn Node.digest(self) -> Digest {
+  claim result == hash_of(step_of(@shape))
+
+  @cached else hash(@step())
+}
+
+fn Node.step(self) -> Step {
+  claim result == step_of(@shape)
+
+  match @shape {
+    :leaf(rest) => :leaf(hash(rest))
+    :extension(run, child) => :extension(run, child.digest())
+    :branch(children) => :branch(children.map(slot => slot.map(child => child.digest())))
+  }
+}
+
+// Hashes the nodes that have changed since the last call.
+// allow(may-not-terminate): it only goes down the tree, no deeper than `with_path` has been.
+pub fn Node.cache_digests(edit self) {
+  claim hold_the_same(self, old self)
+  claim (@shape is :branch(_)) == (old @shape is :branch(_))
+
+  if @cached is not none { return }
+  match edit @shape {
+    :leaf(_) => {}
+    :extension(_, child) => child.cache_digests()
+    :branch(children) => for edit slot in children {
+      if edit slot is some(child) { child.cache_digests() }
+    }
+  }
+
+  @cached = hash(@step())
+  prove every query: Query { @holds(query.path) == (old self).holds(query.path) } by {
+    if @shape is :extension(run, child) and old @shape is :extension(_, old_child) {
+      if run.is_prefix_of(query.path) { agree_on(child, old_child, query.path[run.size..]) }
+    }
+  }
+}

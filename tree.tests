@@ -1,0 +1,53 @@
+import codec
+
+fn tree_of(hex_keys: [Str]) -> Tree {
+  var tree: Tree = none
+  for hex in hex_keys {
+    tree = with_path(tree.take(), nibbles.split(codec.from_hex(hex) else panic("not hex")))
+  }
+
+  tree
+}
+
+fn hex_of(path: [Nibble]) -> Text { path.map(nibble => Int(nibble).hex(1)).join("") }
+
+// Draws a leaf as <rest>, an extension as run-child, and a branch as (nibble child, …).
+fn drawing(node: Node) -> Text {
+  match node.shape {
+    :leaf(rest) => "<{hex_of(rest)}>"
+    :extension(run, child) => "{hex_of(run)}-{drawing(child)}"
+    :branch(children) => {
+      var parts = List<Text>()
+      for nibble, slot in children {
+        if slot is some(child) { parts.push("{nibble.hex(1)} {drawing(child)}") }
+      }
+
+      "({parts.join(", ")})"
+    }
+  }
+}
+
+fn drawn(hex_keys: [Str]) -> Text {
+  if tree_of(hex_keys) is some(top) { drawing(top) } else { "" }
+}
+
+test "a leaf is split at its first, a middle or its last nibble" {
+  expect drawn(["abcd", "abcd"]) == "<abcd>"
+  expect drawn(["abcd", "1bcd"]) == "(1 <bcd>, a <bcd>)"
+  expect drawn(["abcd", "ab1d"]) == "ab-(1 <d>, c <d>)"
+  expect drawn(["abcd", "abc1"]) == "abc-(1 <>, d <>)"
+}
+
+test "an extension is split at its first, a middle or its last nibble" {
+  expect drawn(["abcd", "abc1", "0000"]) == "(0 <000>, a bc-(1 <>, d <>))"
+  expect drawn(["abcd", "abc1", "a000"]) == "a-(0 <00>, b c-(1 <>, d <>))"
+  expect drawn(["abcd", "abc1", "ab00"]) == "ab-(0 <0>, c (1 <>, d <>))"
+  expect drawn(["abcd", "abc1", "abcf"]) == "abc-(1 <>, d <>, f <>)"
+}
+
+test "a path that stops early or runs on isn't in the tree" {
+  tree = tree_of(["abcd", "abc1"])
+  expect has(tree, [10, 11, 12, 13])
+  expect not has(tree, []) and not has(tree, [10, 11]) and not has(tree, [10, 11, 12])
+  expect not has(tree, [10, 11, 12, 13, 0])
+}
