@@ -11,6 +11,14 @@ pub type Digest = [u8; 32]
 // whose query ended there.
 pub type Step = empty | leaf(Digest) | extension(List<Nibble>, Digest) | branch(List<Digest?>)
 
+pub fn Step.is_compact(self) -> Bool {
+  match self {
+    :empty | :leaf(_) => true
+    :extension(run, _) => not run.is_empty()
+    :branch(digests) => digests.size == 16 and digests.count(digest => digest is not none) >= 2
+  }
+}
+
 // Hashes a step or a path by its own canonical key, so that unequal ones never hash the same bytes.
 pub fn hash<T: Keyed>(value: T) -> Digest {
   claim result == hash_of(value)

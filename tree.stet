@@ -51,28 +51,31 @@ proof fn agree_on(a: Node, b: Node, path: [Nibble]) {
   prove a.holds(query.path) == b.holds(query.path)
 }
 
+// A node, and the part of a path that's left on reaching it.
+pub data Visit { node: read Node, rest: [Nibble] }
+
+// Goes down one node, unless the path ends or diverges here.
+pub fn Visit.next(self) -> Visit? {
+  match @node.shape {
+    :leaf(_) => none
+    :extension(run, child) => Visit { node: child, rest: try @rest.strip_prefix(run) }
+    :branch(children) => Visit { node: try children[try @rest.first()], rest: @rest[1..] }
+  }
+}
+
 pub fn has(tree: Tree, path: [Nibble]) -> Bool {
   claim result == holds(tree, path)
 
   some(top) = tree else return false
-  var node: read Node = top, rest = path
-  loop {
-    invariant node.holds(rest) == holds(tree, path)
+  var visit = Visit { node: top, rest: path }
+  while visit.next() is some(next) {
+    invariant visit.node.holds(visit.rest) == holds(tree, path)
+    decreases visit.rest.size
 
-    match node.shape {
-      :leaf(ending) => return rest == ending
-      :extension(run, child) => {
-        rest = rest.strip_prefix(run) else return false
-        node = child
-      }
-      :branch(children) => {
-        nibble = rest.first() else return false
-        some(child) = children[nibble] else return false
-        rest = rest[1..]
-        node = child
-      }
-    }
+    visit = next
   }
+
+  visit.node.shape is :leaf(ending) and visit.rest == ending
 }
 
 // Returns a tree that has `path` as well.
@@ -207,4 +210,20 @@ pub fn Node.cache_digests(edit self) {
       if run.is_prefix_of(query.path) { agree_on(child, old_child, query.path[run.size..]) }
     }
   }
+}
+
+// ## Proofs
+
+// Returns the steps from the root to where the path ends or diverges.
+pub fn steps_along(tree: Tree, path: [Nibble]) -> List<Step> {
+  some(top) = tree else return [:empty]
+  var visit = Visit { node: top, rest: path }, steps: List<Step> = [top.step()]
+  while visit.next() is some(next) {
+    decreases visit.rest.size
+
+    visit = next
+    steps.push(visit.node.step())
+  }
+
+  steps
 }

@@ -1,0 +1,65 @@
+import ./nibbles
+import ./tree { Tree }
+
+fn path_of(key: u16) -> List<Nibble> { nibbles.split(key.be_bytes()) }
+
+// An extension for a, a branch, and under its b another extension, a branch and two leaves.
+fn sample() -> Tree {
+  var sample: Tree = none
+  for key in [u16(0xabcd), 0xabc1, 0xa000] { sample = tree.with_path(sample.take(), path_of(key)) }
+  sample
+}
+
+fn steps_for(key: u16) -> List<Step> { tree.steps_along(sample(), path_of(key)) }
+
+fn gap_in(steps: [Step], key: u16) -> Gap? {
+  find_gap(tree.root_digest(sample()), steps, path_of(key))
+}
+
+fn gap_for(key: u16) -> Gap? { gap_in(steps_for(key), key) }
+
+test "a proof shows where an absent path ends or diverges" {
+  expect gap_for(each(u16(0xabcd), 0xabc1, 0xa000)) is none
+  expect gap_for(0x1234) == Gap { obstacle: :other_extension, depth: 0 }
+  expect gap_for(0xa100) == Gap { obstacle: :empty_slot, depth: 1 }
+  expect gap_for(0xa001) == Gap { obstacle: :other_leaf, depth: 2 }
+  expect gap_for(0xab00) == Gap { obstacle: :other_extension, depth: 2 }
+  expect gap_for(0xabc0) == Gap { obstacle: :empty_slot, depth: 3 }
+  expect find_gap(tree.root_digest(none), tree.steps_along(none, []), [])
+    == Gap { obstacle: :empty_trie, depth: 0 }
+}
+
+test "a gap's depth includes the part of an extension that matches" {
+  pair: Tree = tree.with_path(tree.with_path(none, path_of(0xabcd)), path_of(0xabc1))
+  path = path_of(0xab00)
+  expect find_gap(tree.root_digest(pair), tree.steps_along(pair, path), path)
+    == Gap { obstacle: :other_extension, depth: 2 }
+}
+
+test "an inclusion proof that's cut short doesn't pass for an exclusion proof" {
+  steps = steps_for(0xabcd)
+  expect steps.size == 5
+  expect gap_in(steps[..each(0..5)], 0xabcd) fails :too_few_steps
+}
+
+test "a proof with a step added, dropped or replaced is rejected" {
+  steps = steps_for(0xabcd)
+  at = each(0..4)
+  expect gap_in(steps + [Step.empty], 0xabcd) fails :too_many_steps
+  expect gap_in(steps[..at] + steps[at + 1..], 0xabcd) fails :wrong_hash
+  expect gap_in(steps[..at] + [Step.empty], 0xabcd) fails :wrong_hash
+}
+
+test "a child can't be hidden from a branch" {
+  :branch(digests) = steps_for(0xa000)[1] else panic("the second step is a branch")
+  var forged = copy digests
+  forged.swap(0, 1)
+  expect gap_in([steps_for(0xa000)[0], :branch(forged)], 0xa000) fails :wrong_hash
+}
+
+test "a node that no trie has is rejected, even under a root that was made for it" {
+  digest = hash(Step.empty)
+  one_child = List<Digest?>.filled_by(16, at => if at == 0 { digest } else { none })
+  step = each(Step.extension([], digest), :branch(one_child), :branch([digest, digest]))
+  expect find_gap(hash(step), [step], [5]) fails :malformed_step
+}
