@@ -5,9 +5,12 @@ pub module
 import codec
 import ./canonical
 import ./keyed
-import ./nibbles { Nibble }
-import ./step { Digest }
+import ./nibbles
+import ./step
+import ./verifier
 import ./tree { Query, Tree }
+
+pub type Nibble = nibbles.Nibble
 
 // A type that has a canonical key. Most have one with no line of their own.
 pub trait Keyed = keyed.Keyed
@@ -19,6 +22,12 @@ pub trait Canonical = canonical.Canonical
 // Returns a record's canonical key. Two records of one type have equal keys exactly when they're
 // equal.
 pub fn key<T: Keyed>(record: T) -> List<u8> { keyed.key(record) }
+
+pub type Digest = step.Digest
+pub type Step = step.Step
+pub type Gap = verifier.Gap
+pub type Obstacle = verifier.Obstacle
+pub type Rejection = verifier.Rejection
 
 // The hash of a whole set. Its T keeps a record of another type from being checked against it.
 pub type Root<T: Keyed> { pub readonly digest: Digest }
@@ -39,6 +48,12 @@ pub Root<T> is Shown, FromText {
     Root { digest }
   }
 }
+
+// A proof lists the nodes along a record's path, from the root down. Anyone can make one up, so it
+// shows nothing until it has been verified.
+pub type Proof = inclusion(InclusionProof) | exclusion(ExclusionProof)
+pub data InclusionProof { steps: List<Step> }
+pub data ExclusionProof { steps: List<Step> }
 
 // ## The publisher's side
 
@@ -95,6 +110,64 @@ pub fn Trie.has(self, record: T) -> Bool {
 }
 
 pub fn Trie.root(self) -> Root<T> { Root { digest: tree.root_digest(@tree) } }
+
+// Returns an inclusion proof if the record is in the set, and an exclusion proof if it isn't.
+pub fn Trie.proof_for(self, record: T) -> Proof {
+  claim (result is :inclusion(_)) == @holds(path_of(record))
+
+  path = path_of(record)
+  steps = tree.steps_along(@tree, path)
+  if tree.has(@tree, path) {
+    :inclusion(InclusionProof { steps })
+  } else {
+    :exclusion(ExclusionProof { steps })
+  }
+}
+
+// ## The verifier's side
+
+// Only `verify_inclusion` and `verify_exclusion` make a seal, and no format can read one.
+pub sealed Verified
+
+// A record whose proof of inclusion, or of exclusion, has been checked against a root.
+pub type Included<T: Keyed> = Verified<Inclusion<T>>
+pub type Excluded<T: Keyed> = Verified<Exclusion<T>>
+
+pub type Inclusion<T: Keyed> { root: Root<T>, record: T }
+pub type Exclusion<T: Keyed> { root: Root<T>, record: T, gap: Gap }
+
+// Checks that the proof shows the record to be in this root's set.
+pub fn Root.verify_inclusion(self, take record: T, inclusion: InclusionProof) -> Included<T>
+    fails Rejection {
+  claim succeeds == (verifier.verdict(@digest, inclusion.steps, path_of(old record)) == true)
+
+  gap = verifier.find_gap(@digest, inclusion.steps, path_of(record))
+  if gap is not none { fail :record_is_absent }
+  Verified(Inclusion { root: self, record })
+}
+
+// Checks that the proof shows the record not to be in this root's set.
+pub fn Root.verify_exclusion(self, take record: T, exclusion: ExclusionProof) -> Excluded<T>
+    fails Rejection {
+  claim succeeds == (verifier.verdict(@digest, exclusion.steps, path_of(old record)) == false)
+
+  gap = verifier.find_gap(@digest, exclusion.steps, path_of(record)) else fail :record_is_present
+  Verified(Exclusion { root: self, record, gap })
+}
+
+// Returns the record if it was verified against this root. Anyone can build a trie that has any
+// record, so there's no way to read one without saying which root you trust.
+pub fn Root.included(self, verified: Included<T>) -> read T? {
+  if reveal verified.root == self { reveal verified.record } else { none }
+}
+
+// The same, for a record that was shown to be absent.
+pub fn Root.excluded(self, verified: Excluded<T>) -> read T? {
+  if reveal verified.root == self { reveal verified.record } else { none }
+}
+
+// Returns where the absent record's path leaves the trie.
+pub fn gap_of<T: Keyed>(verified: Excluded<T>) -> Gap { reveal verified.gap }
 
 internal fn path_of<T: Keyed>(record: T) -> List<Nibble> { nibbles.split(keyed.key(record)) }
 

@@ -59,3 +59,79 @@ test "a root is read back from its text, and other text is refused" (entries: Li
   expect Root<Entry>.read(text) == root and Root<Entry>.read(text.upper_ascii()) == root
   expect Root<Entry>.read(each("", text[2..], text[1..], text + "00", "g" + text[1..])) is none
 }
+
+fn steps_of(answer: Proof) -> List<Step> {
+  match answer {
+    :inclusion(inclusion) => inclusion.steps
+    :exclusion(exclusion) => exclusion.steps
+  }
+}
+
+fn shows_included<T: Keyed + Copy>(root: Root<T>, record: T, steps: List<Step>) -> Bool {
+  _ = root.verify_inclusion(record, InclusionProof { steps }) catch _ { return false }
+  true
+}
+
+fn shows_excluded<T: Keyed + Copy>(root: Root<T>, record: T, steps: List<Step>) -> Bool {
+  _ = root.verify_exclusion(record, ExclusionProof { steps }) catch _ { return false }
+  true
+}
+
+test "a record's proof verifies as the right kind only" (entries: List<Entry>, other: Entry) {
+  trie = Trie.of(entries)
+  for entry in entries + [other] {
+    answer = trie.proof_for(entry)
+    steps = steps_of(answer)
+    expect (answer is :inclusion(_)) == entries.has(entry)
+    expect shows_included(trie.root(), entry, steps) == entries.has(entry)
+    expect shows_excluded(trie.root(), entry, steps) == not entries.has(entry)
+  }
+}
+
+test "in every set of five keys, no record's proof says anything false of another" {
+  keys = [u16(0x0000), 0x0001, 0x0010, 0x0100, 0x1000]
+  members = each(0..32)
+  records = List.filled_by(5, at => at).filter(at => (members >> at) & 1 == 1).map(at => keys[at])
+  trie = Trie.of(records)
+  for source in keys {
+    steps = steps_of(trie.proof_for(source))
+    for target in keys {
+      if records.has(target) {
+        expect not shows_excluded(trie.root(), target, steps)
+      } else {
+        expect not shows_included(trie.root(), target, steps)
+      }
+    }
+  }
+}
+
+test "a proof that's passed off as the other kind is rejected" {
+  trie = Trie<u8>.of([1, 2])
+  expect trie.root().verify_exclusion(1, ExclusionProof {
+    steps: steps_of(trie.proof_for(1)),
+  }) fails :record_is_present
+
+  expect trie.root().verify_inclusion(3, InclusionProof {
+    steps: steps_of(trie.proof_for(3)),
+  }) fails :record_is_absent
+}
+
+test "an exclusion proof doesn't outlast the record's insertion" {
+  var trie = Trie<u8>.of([1, 2])
+  :exclusion(stale) = trie.proof_for(3) else panic("3 is absent")
+  _ = trie.insert(3)
+  expect trie.root().verify_exclusion(3, stale) fails :wrong_hash
+}
+
+test "a verified record can only be read with the root that it was checked against" {
+  trie = Trie<u8>.of([1, 2])
+  :inclusion(inclusion) = trie.proof_for(1) else panic("1 is present")
+  :exclusion(exclusion) = trie.proof_for(3) else panic("3 is absent")
+  present = trie.root().verify_inclusion(1, inclusion)
+  absent = trie.root().verify_exclusion(3, exclusion)
+  expect trie.root().included(present) == 1 and trie.root().excluded(absent) == 3
+  expect gap_of(absent) == Gap { obstacle: :empty_slot, depth: 1 }
+
+  other_root = Trie<u8>.of([1]).root()
+  expect other_root.included(present) is none and other_root.excluded(absent) is none
+}
