@@ -55,10 +55,17 @@ pub type Proof = inclusion(InclusionProof) | exclusion(ExclusionProof)
 pub data InclusionProof { steps: List<Step> }
 pub data ExclusionProof { steps: List<Step> }
 
+internal spec fn Proof.steps(self) -> List<Step> {
+  match self {
+    :inclusion(inclusion) => inclusion.steps
+    :exclusion(exclusion) => exclusion.steps
+  }
+}
+
 // ## The publisher's side
 
 // A set of records. It keeps their keys, and not the records themselves.
-pub type Trie<T: Keyed> { tree: Tree, pub readonly size: Size }
+pub type Trie<T: Keyed> { internal tree: Tree, pub readonly size: Size }
 
 pub fn Trie.new() -> Trie<T> {
   claim result.size == 0 and every query: Query { not result.holds(query.path) }
@@ -114,6 +121,7 @@ pub fn Trie.root(self) -> Root<T> { Root { digest: tree.root_digest(@tree) } }
 // Returns an inclusion proof if the record is in the set, and an exclusion proof if it isn't.
 pub fn Trie.proof_for(self, record: T) -> Proof {
   claim (result is :inclusion(_)) == @holds(path_of(record))
+  claim result.steps() == tree.route(@tree, path_of(record))
 
   path = path_of(record)
   steps = tree.steps_along(@tree, path)

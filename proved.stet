@@ -3,7 +3,8 @@
 // kind.
 
 import ./keyed
-import ./patricia
+import ./patricia { Trie }
+import ./proofs/completeness
 
 pub type Share = u8 where it <= 100
 pub type Tenure = vacant | leased(Text, u32)
@@ -25,4 +26,13 @@ pub proof fn keys_are_equal_exactly_when_records_are(a: Sample, b: Sample) {
   claim (patricia.key(a) == patricia.key(b)) == (a == b)
 
   keyed.keys_diverge(a, b)
+}
+
+pub proof fn a_present_record_has_an_inclusion_proof(trie: Trie<Sample>, record: Sample) {
+  claim if trie.has(record) {
+    trie.proof_for(record) is :inclusion(inclusion)
+      and trie.root().verify_inclusion(record, inclusion) succeeds
+  }
+
+  completeness.route_verifies(trie.tree, patricia.path_of(record))
 }
