@@ -26,9 +26,12 @@ pub fn hash<T: Keyed>(value: T) -> Digest {
   sha256.sha256(keyed.key(value))
 }
 
-// The `else` is for a key that's too large for any program to hold.
 pub spec fn hash_of<T: Keyed>(value: T) -> Digest {
   opaque
-  bytes = value.encoding()
+  sha256_of(value.encoding())
+}
+
+// The `else` is for more bytes than any program can hold.
+pub spec fn sha256_of(bytes: [u8]) -> Digest {
   if bytes.size <= 1 << 48 { sha256.sha256(bytes) } else { [0; 32] }
 }
