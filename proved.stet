@@ -3,8 +3,10 @@
 // kind.
 
 import ./keyed
-import ./patricia { ExclusionProof, InclusionProof, Step, Trie }
+import ./patricia { ExclusionProof, InclusionProof, Root, Step, Trie }
 import ./proofs/soundness
+import ./proofs/uniqueness
+import ./tree { Query }
 import ./proofs/completeness
 
 pub type Share = u8 where it <= 100
@@ -27,6 +29,51 @@ pub proof fn keys_are_equal_exactly_when_records_are(a: Sample, b: Sample) {
   claim (patricia.key(a) == patricia.key(b)) == (a == b)
 
   keyed.keys_diverge(a, b)
+}
+
+proof fn paths_are_equal_exactly_when_records_are(a: Sample, b: Sample) {
+  claim if patricia.path_of(a) returns first and patricia.path_of(b) returns second {
+    (first == second) == (a == b)
+  }
+
+  keyed.keys_diverge(a, b)
+}
+
+pub proof fn a_trie_has_just_its_records(records: List<Sample>, record: Sample) {
+  claim if Trie.of(records) returns trie { trie.has(record) == records.has(record) }
+
+  prove every other in records {
+    if patricia.path_of(other) returns first and patricia.path_of(record) returns second {
+      (first == second) == (other == record)
+    }
+  } by {
+    paths_are_equal_exactly_when_records_are(other, record)
+  }
+
+  if patricia.path_of(record) returns path and Trie.of(records) returns trie {
+    query = Query { path }
+    prove trie.holds(query.path) == any other in records { patricia.path_of(other) == query.path }
+    if records.find(record) is some(at) {
+      prove patricia.path_of(records[at]) == query.path
+      prove trie.holds(query.path)
+    }
+
+    prove if records.has(record) { trie.holds(path) }
+  }
+}
+
+pub fn an_insert_adds_just_its_record(edit trie: Trie<Sample>, record: Sample, other: Sample) {
+  claim trie.has(other) == (other == record or (old trie).has(other))
+
+  _ = trie.insert(record)
+  proof {
+    paths_are_equal_exactly_when_records_are(other, record)
+    if patricia.path_of(other) returns path {
+      query = Query { path }
+      prove trie.holds(query.path)
+        == (query.path == patricia.path_of(record) or (old trie).holds(query.path))
+    }
+  }
 }
 
 pub proof fn a_present_record_has_an_inclusion_proof(trie: Trie<Sample>, record: Sample) {
@@ -69,4 +116,46 @@ pub proof fn a_forged_proof_takes_a_collision(
   }
 
   soundness.verdict_is_right(trie.tree, steps, path)
+}
+
+// This covers tries however they were built, since `new`, `of` and `insert` claim what they hold.
+pub proof fn the_same_paths_give_the_same_root(a: Trie<Sample>, b: Trie<Sample>) {
+  require every query: Query { a.holds(query.path) == b.holds(query.path) }
+
+  claim a.root() == b.root()
+
+  uniqueness.same_paths_same_step(a.tree, b.tree)
+}
+
+pub proof fn order_and_repeats_are_ignored(a: List<Sample>, b: List<Sample>) {
+  require every record in a { b.has(record) }, every record in b { a.has(record) }
+
+  claim if Trie.of(a) returns first and Trie.of(b) returns second { first.root() == second.root() }
+
+  if Trie.of(a) returns first and Trie.of(b) returns second {
+    uniqueness.same_paths_same_step(first.tree, second.tree)
+  }
+}
+
+pub proof fn a_seal_opens_only_with_its_root(
+  root: Root<Sample>,
+  other: Root<Sample>,
+  record: Sample,
+  steps: List<Step>,
+) {
+  claim if root.verify_inclusion(record, InclusionProof { steps }) returns verified {
+    if other == root {
+      other.included(verified) == record
+    } else {
+      other.included(verified) is none
+    }
+  }
+
+  claim if root.verify_exclusion(record, ExclusionProof { steps }) returns verified {
+    if other == root {
+      other.excluded(verified) == record
+    } else {
+      other.excluded(verified) is none
+    }
+  }
 }

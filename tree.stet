@@ -42,7 +42,7 @@ pub spec fn hold_the_same(a: Node, b: Node) -> Bool {
   every query: Query { a.holds(query.path) == b.holds(query.path) }
 }
 
-proof fn agree_on(a: Node, b: Node, path: [Nibble]) {
+pub proof fn agree_on(a: Node, b: Node, path: [Nibble]) {
   require hold_the_same(a, b)
 
   claim a.holds(path) == b.holds(path)
