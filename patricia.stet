@@ -2,7 +2,9 @@
 
 pub module
 
+import bytes { Bytes }
 import codec
+import json { Json }
 import ./canonical
 import ./keyed
 import ./nibbles
@@ -41,10 +43,10 @@ pub Root<T> is Shown, FromText {
   fn text(self) -> Text { codec.hex(@digest) }
 
   fn read(text: Str) -> Root<T>? {
-    bytes = try codec.from_hex(text)
-    if bytes.size != 32 { return none }
+    decoded = try codec.from_hex(text)
+    if decoded.size != 32 { return none }
     var digest: Digest = [0; 32]
-    digest.copy_from(bytes)
+    digest.copy_from(decoded)
     Root { digest }
   }
 }
@@ -54,6 +56,10 @@ pub Root<T> is Shown, FromText {
 pub type Proof = inclusion(InclusionProof) | exclusion(ExclusionProof)
 pub data InclusionProof { steps: List<Step> }
 pub data ExclusionProof { steps: List<Step> }
+
+Proof is Json, Bytes
+InclusionProof is Json, Bytes
+ExclusionProof is Json, Bytes
 
 internal spec fn Proof.steps(self) -> List<Step> {
   match self {

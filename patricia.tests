@@ -135,3 +135,37 @@ test "a verified record can only be read with the root that it was checked again
   other_root = Trie<u8>.of([1]).root()
   expect other_root.included(present) is none and other_root.excluded(absent) is none
 }
+
+data Reply is Json, Bytes { root: Root<Entry>, answer: Proof }
+
+test "a root and a proof survive JSON and bytes" (entries: List<Entry>, other: Entry) {
+  trie = Trie.of(entries)
+  for entry in entries.first_items(2) + [other] {
+    reply = Reply { root: trie.root(), answer: trie.proof_for(entry) }
+    expect json.try_decode<Reply>(json.encode(reply)) == reply
+    expect bytes.try_decode<Reply>(bytes.encode(reply)) == reply
+  }
+}
+
+test "a proof with any one bit flipped is unreadable or rejected" {
+  trie = Trie<u16>.of([0xabcd, 0xabc1, 0xa000])
+  record = each(u16(0xabcd), 0xab00, 0xa001)
+  sent = bytes.encode(trie.proof_for(record))
+  for bit in 0..8 * sent.size {
+    var damaged = copy sent
+    damaged[bit / 8] ^= 1 << (bit % 8)
+    answer = bytes.try_decode<Proof>(damaged) else continue
+    expect not shows_included(trie.root(), record, steps_of(answer))
+    expect not shows_excluded(trie.root(), record, steps_of(answer))
+  }
+}
+
+test "made-up steps under their own root never panic" (steps: List<Step>, entry: Entry) {
+  root = Root<Entry> { digest: step.hash(steps.first() else Step.empty) }
+  expect not (shows_included(root, entry, steps) and shows_excluded(root, entry, steps))
+}
+
+test "an exclusion proof has none of its neighbor's text" {
+  trie = Trie<Text>.of(["a secret"])
+  expect trie.proof_for("a guess!") is :exclusion(exclusion) and exclusion.steps is [:leaf(_)]
+}
