@@ -207,7 +207,9 @@ fn check_record<R: record of Keyed>() -> Bool {
   }
 
   if R.facts.has_line<Equal>() {
-    fail Refused { message: "{R.facts.name} has a line for Equal, so give it one for Canonical." }
+    fail Refused {
+      message: "{R.facts.name} has its own `equals`, so it needs a line for Canonical.",
+    }
   }
 
   true

@@ -56,6 +56,8 @@ pub data Visit { node: read Node, rest: [Nibble] }
 
 // Goes down one node, unless the path ends or diverges here.
 pub fn Visit.next(self) -> Visit? {
+  claim if result is some(next) { next.rest.size < @rest.size }
+
   match @node.shape {
     :leaf(_) => none
     :extension(run, child) => Visit { node: child, rest: try @rest.strip_prefix(run) }
@@ -65,6 +67,8 @@ pub fn Visit.next(self) -> Visit? {
 
 pub fn has(tree: Tree, path: [Nibble]) -> Bool {
   claim result == holds(tree, path)
+  claim never panics
+  claim terminates
 
   some(top) = tree else return false
   var visit = Visit { node: top, rest: path }

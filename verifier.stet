@@ -57,6 +57,8 @@ pub fn link_of(step: Step, path: [Nibble]) -> Link? {
 // Returns where the path leaves the trie, or none if it's in it.
 pub fn find_gap(root: Digest, steps: [Step], path: [Nibble]) -> Gap? fails Rejection {
   claim verdict(root, steps, path) == if succeeds { some(result is none) } else { none }
+  claim never panics
+  claim terminates
 
   var expected = root, depth: Size = 0
   for at, step in steps {
