@@ -11,3 +11,10 @@
 4. Nobody can convince me that an absent record is in the set, or that a present one isn't, short of finding a SHA-256 collision.
 5. No extension node has an empty path, and no branch node has fewer than two children.
 6. If I'm handed a verified value, the package checked a proof of that record against that root.
+
+## Other rules
+- Records can't be removed from a trie. To publish a smaller set, build a new one.
+- The verifier rejects a proof that has steps after the path's end, an extension with an empty path, or a branch that doesn't have 16 slots and at least two children, even if its hashes match the root.
+- A root is read in upper or lower case, and printed in lower case.
+- Text is keyed by its bytes, as `==` compares it, so two Unicode spellings of one name are two records.
+- A gap's depth counts the nibbles that the proof shows to match. At an extension that includes the matching part of its run, and at a leaf it stops where the leaf starts.
