@@ -50,7 +50,7 @@ demo/main.stet is a longer example. Build it with `stet build demo/main.stet -o 
 | `gap_of(excluded)` | Says where the absent record's path ends or diverges, and at what. |
 | `key(record)` | Returns a record's canonical key. |
 
-A trie of a million short records takes about 2 seconds and 200 MB to build, and a proof from it is under 3 KB as bytes.
+A trie of a million short records takes about 2 seconds and under 300 MB to build, and a proof from it is under 3 KB as bytes.
 
 ## Before you publish a root
 - **Both sides need the same record type.** A key has no field names or type name. If you add, reorder or resize a field, or reorder a variant's cases, a present record can be shown absent from an older root. Publish the type with the root.

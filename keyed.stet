@@ -112,11 +112,7 @@ spec fn items_encoding<T: Keyed>(items: [T]) -> List<u8> { items.flat_map(item =
 fn put_items<T: Keyed>(items: [T], edit out: List<u8>) {
   claim out == old out + items_encoding(items)
 
-  for at, item in items {
-    invariant out == old out + items_encoding(items[..at])
-
-    item.put_key(edit out)
-  }
+  for item in items { item.put_key(edit out) }
 }
 
 proof fn items_are_unambiguous<T: Keyed>(a: [T], b: [T], bytes: [u8]) {
@@ -137,10 +133,6 @@ proof fn number_comes_first(number: Int, width: Int, rest: [u8], bytes: [u8]) {
 
   claim if (big_endian_bytes(number, width) + rest).is_prefix_of(bytes) {
     big_endian(bytes[..width]) == number and rest.is_prefix_of(bytes[width..])
-  }
-
-  if (big_endian_bytes(number, width) + rest).is_prefix_of(bytes) {
-    prove bytes[..width] == big_endian_bytes(number, width)
   }
 }
 

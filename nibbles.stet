@@ -7,9 +7,7 @@ pub fn split(bytes: [u8]) -> List<Nibble> {
 
   var path = List<Nibble>()
   path.reserve(2 * bytes.size)
-  for at, byte in bytes {
-    invariant spell(path, bytes[..at])
-
+  for byte in bytes {
     path.push(byte / 16)
     path.push(byte % 16)
   }

@@ -49,31 +49,13 @@ pub proof fn a_trie_has_just_its_records(records: List<Sample>, record: Sample) 
   } by {
     paths_are_equal_exactly_when_records_are(other, record)
   }
-
-  if patricia.path_of(record) returns path and Trie.of(records) returns trie {
-    query = Query { path }
-    prove trie.holds(query.path) == any other in records { patricia.path_of(other) == query.path }
-    if records.find(record) is some(at) {
-      prove patricia.path_of(records[at]) == query.path
-      prove trie.holds(query.path)
-    }
-
-    prove if records.has(record) { trie.holds(path) }
-  }
 }
 
 pub fn an_insert_adds_just_its_record(edit trie: Trie<Sample>, record: Sample, other: Sample) {
   claim trie.has(other) == (other == record or (old trie).has(other))
 
   _ = trie.insert(record)
-  proof {
-    paths_are_equal_exactly_when_records_are(other, record)
-    if patricia.path_of(other) returns path {
-      query = Query { path }
-      prove trie.holds(query.path)
-        == (query.path == patricia.path_of(record) or (old trie).holds(query.path))
-    }
-  }
+  proof { paths_are_equal_exactly_when_records_are(other, record) }
 }
 
 pub proof fn a_present_record_has_an_inclusion_proof(trie: Trie<Sample>, record: Sample) {

@@ -46,9 +46,6 @@ pub proof fn agree_on(a: Node, b: Node, path: [Nibble]) {
   require hold_the_same(a, b)
 
   claim a.holds(path) == b.holds(path)
-
-  query = Query { path }
-  prove a.holds(query.path) == b.holds(query.path)
 }
 
 // A node, and the part of a path that's left on reaching it.
@@ -73,7 +70,6 @@ pub fn has(tree: Tree, path: [Nibble]) -> Bool {
   some(top) = tree else return false
   var visit = Visit { node: top, rest: path }
   while visit.next() is some(next) {
-    invariant visit.node.holds(visit.rest) == holds(tree, path)
     decreases visit.rest.size
 
     visit = next
@@ -209,11 +205,6 @@ pub fn Node.cache_digests(edit self) {
   }
 
   @cached = hash(@step())
-  prove every query: Query { @holds(query.path) == (old self).holds(query.path) } by {
-    if @shape is :extension(run, child) and old @shape is :extension(_, old_child) {
-      if run.is_prefix_of(query.path) { agree_on(child, old_child, query.path[run.size..]) }
-    }
-  }
 }
 
 // ## Proofs

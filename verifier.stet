@@ -62,7 +62,6 @@ pub fn find_gap(root: Digest, steps: [Step], path: [Nibble]) -> Gap? fails Rejec
 
   var expected = root, depth: Size = 0
   for at, step in steps {
-    invariant depth <= path.size
     invariant verdict(expected, steps[at..], path[depth..]) == verdict(root, steps, path)
 
     if hash(step) != expected { fail :wrong_hash }

@@ -46,7 +46,7 @@ pub proof fn verdict_is_right(top: Tree, steps: [Step], path: List<Nibble>) {
   if top is some(node) {
     verdict_is_right_below(node, steps, path)
   } else if steps.first() is some(step) {
-    equal_or_collide(step, Step.empty)
+    equal_or_collide(step, Step.empty)  // Only a collision can put anything in an empty trie.
   }
 }
 
@@ -57,6 +57,8 @@ proof fn verdict_is_right_below(node: Node, steps: [Step], path: List<Nibble>) {
 
   if steps.first() is some(step) {
     equal_or_collide(step, step_of(node.shape))
+
+    // A leaf's path is hashed too, which is a second place for a collision.
     if node.shape is :leaf(rest) { equal_or_collide(path, rest) }
     if node.shape is :extension(run, child) and run.is_prefix_of(path) {
       verdict_is_right_below(child, steps[1..], path[run.size..])
@@ -74,7 +76,4 @@ proof fn equal_or_collide<T: Keyed>(claimed: T, real: T) {
   }
 
   keyed.keys_diverge(claimed, real)
-  unfold keys_of(claimed, real)
-  unfold hash_of(claimed)
-  unfold hash_of(real)
 }

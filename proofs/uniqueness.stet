@@ -80,7 +80,6 @@ proof fn paths_part_after_stem(node: Node) {
 
   claim node.shape is :leaf(_) or (at < low.size and at < high.size and low[at] != high[at])
 
-  if node.shape is :branch(children) { outer_slots_differ(children) }
   if node.shape is :extension(_, child) { paths_part_after_stem(child) }
 }
 
@@ -105,7 +104,6 @@ proof fn same_step(a: Node, b: Node) {
 
   stem_is_shared(a, b)
   stem_is_shared(b, a)
-  prove stem(a) == stem(b)
   if a.shape is :extension(run, child) and b.shape is :extension(_, other) {
     prove every query: Query { child.holds(query.path) == other.holds(query.path) } by {
       agree_on(a, b, run + query.path)
