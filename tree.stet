@@ -192,6 +192,7 @@ fn Node.step(self) -> Step {
 // Hashes the nodes that have changed since the last call.
 // allow(may-not-terminate): it only goes down the tree, no deeper than `with_path` has been.
 pub fn Node.cache_digests(edit self) {
+  claim @cached is not none
   claim hold_the_same(self, old self)
   claim (@shape is :branch(_)) == (old @shape is :branch(_))
 

@@ -51,3 +51,25 @@ test "a path that stops early or runs on isn't in the tree" {
   expect not has(tree, []) and not has(tree, [10, 11]) and not has(tree, [10, 11, 12])
   expect not has(tree, [10, 11, 12, 13, 0])
 }
+
+fn uncached_count(node: Node) -> Int {
+  below = match node.shape {
+    :leaf(_) => 0
+    :extension(_, child) => uncached_count(child)
+    :branch(children) => children.sum(slot => slot.map(child => uncached_count(child)) else 0)
+  }
+
+  below + Int(node.cached is none)
+}
+
+// A missed digest would still give the right root, but each proof would hash whole subtrees.
+test "every digest is cached, and an insert drops only those on its path" {
+  var top = tree_of(["abcd", "abc1", "a000"]) else panic("it has three keys")
+  top.cache_digests()
+  expect uncached_count(top) == 0
+
+  top = with_path(top, [10, 15, 0, 0])
+  expect uncached_count(top) == 3  // The top extension, its branch and the new leaf.
+  top.cache_digests()
+  expect uncached_count(top) == 0
+}
