@@ -1,0 +1,1 @@
+c126f281019d61c049a6

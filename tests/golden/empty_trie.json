@@ -1,0 +1,1 @@
+{"exclusion":{"steps":["empty"]}}
