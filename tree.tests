@@ -1,4 +1,5 @@
 import codec
+import ./patricia { Trie }
 
 fn tree_of(hex_keys: [Str]) -> Tree {
   var tree: Tree = none
@@ -72,4 +73,14 @@ test "every digest is cached, and an insert drops only those on its path" {
   expect uncached_count(top) == 3  // The top extension, its branch and the new leaf.
   top.cache_digests()
   expect uncached_count(top) == 0
+}
+
+test "a trie has every digest cached after `of` and after `insert`" (
+  records: List<u16>,
+  more: u16,
+) {
+  var trie = Trie.of(records)
+  if trie.tree is some(top) { expect uncached_count(top) == 0 }
+  _ = trie.insert(more)
+  expect trie.tree is some(top) and uncached_count(top) == 0
 }
