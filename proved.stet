@@ -4,10 +4,11 @@
 
 import ./keyed
 import ./patricia { ExclusionProof, InclusionProof, Root, Step, Trie }
+import ./proofs/completeness
+import ./proofs/consistency
 import ./proofs/soundness
 import ./proofs/uniqueness
 import ./tree { Query }
-import ./proofs/completeness
 
 pub type Share = u8 where it <= 100
 pub type Tenure = vacant | leased(Text, u32)
@@ -98,6 +99,43 @@ pub proof fn a_forged_proof_takes_a_collision(
   }
 
   soundness.verdict_is_right(trie.tree, steps, path)
+}
+
+// A verifier can't know that a trie has the root that it was given, so these two take any root.
+pub proof fn no_root_shows_a_record_both_present_and_absent(
+  root: Root<Sample>,
+  record: Sample,
+  inclusion: InclusionProof,
+  exclusion: ExclusionProof,
+) {
+  claim if root.verify_inclusion(record, inclusion) succeeds
+      and root.verify_exclusion(record, exclusion) succeeds {
+    consistency.suspects(inclusion.steps, exclusion.steps).collide()
+  }
+
+  path = patricia.path_of(record)
+  consistency.only_one_proof_verifies(root.digest, inclusion.steps, exclusion.steps, path)
+}
+
+pub proof fn no_root_has_two_proofs_of_one_answer(
+  root: Root<Sample>,
+  record: Sample,
+  a: List<Step>,
+  b: List<Step>,
+) {
+  spec is_one_proof = a == b or consistency.suspects(a, b).collide()
+
+  claim if root.verify_inclusion(record, InclusionProof { steps: a }) succeeds
+      and root.verify_inclusion(record, InclusionProof { steps: b }) succeeds {
+    is_one_proof
+  }
+
+  claim if root.verify_exclusion(record, ExclusionProof { steps: a }) succeeds
+      and root.verify_exclusion(record, ExclusionProof { steps: b }) succeeds {
+    is_one_proof
+  }
+
+  consistency.only_one_proof_verifies(root.digest, a, b, patricia.path_of(record))
 }
 
 // This covers tries however they were built, since `new`, `of` and `insert` claim what they hold.

@@ -63,3 +63,51 @@ test "a node that no trie has is rejected, even under a root that was made for i
   step = each(Step.extension([], digest), :branch(one_child), :branch([digest, digest]))
   expect find_gap(hash(step), [step], [5]) fails :malformed_step
 }
+
+// A dishonest publisher can hash any nodes into a root, such as a branch over an empty trie or an
+// extension over a leaf.
+type Bit = u8 where it <= 1
+type Run = List<Bit> where it.size <= 2
+type MadeUp = empty | leaf(Run) | extension(Run, Box<MadeUp>) | branch(Box<MadeUp>, Box<MadeUp>)
+
+fn nibbles_of(run: Run) -> List<Nibble> { run.map(bit => Nibble(bit)) }
+
+// Every list of steps that goes down from this node, and so has the right hashes.
+fn descents(node: MadeUp) -> List<List<Step>> {
+  var below = List<List<Step>>()
+  own: Step = match node {
+    :empty => :empty
+    :leaf(run) => :leaf(hash(nibbles_of(run)))
+    :extension(run, child) => {
+      below = descents(child)
+      :extension(nibbles_of(run), hash(below[0][0]))
+    }
+    :branch(left, right) => {
+      var digests = List<Digest?>.filled(16, none)
+      for nibble, side in [descents(left), descents(right)] {
+        digests[nibble] = hash(side[0][0])
+        below += side
+      }
+
+      :branch(digests)
+    }
+  }
+
+  [[own].list()] + below.map(steps => [own] + steps)
+}
+
+fn verifies(root: Digest, steps: [Step], path: [Nibble]) -> Bool {
+  _ = find_gap(root, steps, path) catch _ { return false }
+  true
+}
+
+test "under a made-up root, only one of the proofs that can be made verifies" (
+  top: MadeUp,
+  run: Run,
+) {
+  proofs = descents(top)
+  root = hash(proofs[0][0])
+  accepted = Set.of(proofs.filter(steps => verifies(root, steps, nibbles_of(run))))
+  has_empty_run = proofs.any(steps => steps.last() is some(:extension([], _)))
+  expect accepted.size == 1 or (accepted.is_empty() and has_empty_run)
+}

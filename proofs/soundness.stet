@@ -33,7 +33,7 @@ spec fn suspects_below(node: Node, steps: [Step], path: List<Nibble>) -> Suspect
   }
 }
 
-spec fn keys_of<T: Keyed>(claimed: T, real: T) -> Suspects {
+pub spec fn keys_of<T: Keyed>(claimed: T, real: T) -> Suspects {
   opaque
   Suspects { claimed: claimed.encoding(), real: real.encoding() }
 }
@@ -70,7 +70,7 @@ proof fn verdict_is_right_below(node: Node, steps: [Step], path: List<Nibble>) {
   }
 }
 
-proof fn equal_or_collide<T: Keyed>(claimed: T, real: T) {
+pub proof fn equal_or_collide<T: Keyed>(claimed: T, real: T) {
   claim if hash_of(claimed) == hash_of(real) {
     identical(claimed, real) or keys_of(claimed, real).collide()
   }
