@@ -1,7 +1,8 @@
 // Derives a canonical key from a record's parts.
 //
-// Each line for Keyed says three things: what a value's bytes are, how to write them, and why they
-// can't be taken for another value's. README.md describes the same format in words.
+// Each line for Keyed says four things: what a value's bytes are, how to write them, why they can't
+// be the start of another value's, and why only an equal value has them too. README.md describes
+// the same format in words.
 
 import type_parts { Array, Refused }
 import ./canonical { Canonical }
@@ -13,11 +14,13 @@ pub trait Keyed reads {
   internal put_key(self, edit out: List<u8>) uses nothing
     claim out == old out + @encoding()
 
-  // This is a lemma, so only its claim matters: a key shows both its value and where it ends.
-  internal spec is_unambiguous(self, other: Self, bytes: [u8]) -> Bool
-    claim if @encoding().is_prefix_of(bytes) and other.encoding().is_prefix_of(bytes) {
-      identical(self, other)
-    }
+  // These two are lemmas, so only their claims matter. The first holds whatever a type's canonical
+  // form is, and the second leaves out a value that isn't equal to itself, as with a NaN.
+  internal spec shows_its_end(self, other: Self, bytes: [u8]) -> Bool
+    claim if both_start(self, other, bytes) { same_key(self, other) }
+
+  internal spec follows_equality(self, other: Self) -> Bool
+    claim if self == self { same_key(self, other) == (self == other) }
 }
 
 pub fn key<T: Keyed>(record: T) -> List<u8> {
@@ -28,11 +31,16 @@ pub fn key<T: Keyed>(record: T) -> List<u8> {
   out
 }
 
-// Only equal records have equal keys, and no key is the start of another.
-pub proof fn keys_diverge<T: Keyed>(a: T, b: T) {
-  claim if a.encoding().is_prefix_of(b.encoding()) { identical(a, b) }
+pub proof fn no_key_starts_another<T: Keyed>(a: T, b: T) {
+  claim if a.encoding().is_prefix_of(b.encoding()) { same_key(a, b) }
 
-  _ = a.is_unambiguous(b, b.encoding())
+  _ = a.shows_its_end(b, b.encoding())
+}
+
+pub proof fn keys_follow_equality<T: Keyed>(a: T, b: T) {
+  claim if a == a { same_key(a, b) == (a == b) }
+
+  _ = a.follows_equality(b)
 }
 
 // ## Fixed widths
@@ -40,25 +48,29 @@ pub proof fn keys_diverge<T: Keyed>(a: T, b: T) {
 u8 is Keyed {
   spec fn encoding(self) -> List<u8> { [self] }
   fn put_key(self, edit out: List<u8>) { out.push(self) }
-  spec fn is_unambiguous(self, other: Self, bytes: [u8]) -> Bool { true }
+  spec fn shows_its_end(self, other: Self, bytes: [u8]) -> Bool { true }
+  spec fn follows_equality(self, other: Self) -> Bool { true }
 }
 
 u16 is Keyed {
   spec fn encoding(self) -> List<u8> { big_endian_bytes(Int(self), 2) }
   fn put_key(self, edit out: List<u8>) { out.put_be16(self) }
-  spec fn is_unambiguous(self, other: Self, bytes: [u8]) -> Bool { true }
+  spec fn shows_its_end(self, other: Self, bytes: [u8]) -> Bool { true }
+  spec fn follows_equality(self, other: Self) -> Bool { true }
 }
 
 u32 is Keyed {
   spec fn encoding(self) -> List<u8> { big_endian_bytes(Int(self), 4) }
   fn put_key(self, edit out: List<u8>) { out.put_be32(self) }
-  spec fn is_unambiguous(self, other: Self, bytes: [u8]) -> Bool { true }
+  spec fn shows_its_end(self, other: Self, bytes: [u8]) -> Bool { true }
+  spec fn follows_equality(self, other: Self) -> Bool { true }
 }
 
 u64 is Keyed {
   spec fn encoding(self) -> List<u8> { big_endian_bytes(Int(self), 8) }
   fn put_key(self, edit out: List<u8>) { out.put_be64(self) }
-  spec fn is_unambiguous(self, other: Self, bytes: [u8]) -> Bool { true }
+  spec fn shows_its_end(self, other: Self, bytes: [u8]) -> Bool { true }
+  spec fn follows_equality(self, other: Self) -> Bool { true }
 }
 
 // ## Text and lists
@@ -71,7 +83,8 @@ Text is Keyed {
     out.extend(self)
   }
 
-  spec fn is_unambiguous(self, other: Self, bytes: [u8]) -> Bool { true }
+  spec fn shows_its_end(self, other: Self, bytes: [u8]) -> Bool { true }
+  spec fn follows_equality(self, other: Self) -> Bool { true }
 }
 
 List<T: Keyed> is Keyed {
@@ -82,12 +95,22 @@ List<T: Keyed> is Keyed {
     put_items(self, edit out)
   }
 
-  spec fn is_unambiguous(self, other: Self, bytes: [u8]) -> Bool {
-    claim if both_start(self, other, bytes) { identical(self, other) }
+  spec fn shows_its_end(self, other: Self, bytes: [u8]) -> Bool {
+    claim if both_start(self, other, bytes) { same_key(self, other) }
 
     proof number_comes_first(@size, 8, items_encoding(self), bytes)
     proof number_comes_first(other.size, 8, items_encoding(other), bytes)
-    proof items_are_unambiguous(self, other, after(bytes, 8))
+    proof items_show_their_end(self, other, after(bytes, 8))
+
+    true
+  }
+
+  spec fn follows_equality(self, other: Self) -> Bool {
+    claim if self == self { same_key(self, other) == (self == other) }
+
+    proof number_comes_first(@size, 8, items_encoding(self), @encoding())
+    proof number_comes_first(other.size, 8, items_encoding(other), @encoding())
+    proof items_follow_equality(self, other)
 
     true
   }
@@ -98,10 +121,18 @@ Array<T: Keyed, n> is Keyed {
   spec fn encoding(self) -> List<u8> { items_encoding(self) }
   fn put_key(self, edit out: List<u8>) { put_items(self, edit out) }
 
-  spec fn is_unambiguous(self, other: Self, bytes: [u8]) -> Bool {
-    claim if both_start(self, other, bytes) { identical(self, other) }
+  spec fn shows_its_end(self, other: Self, bytes: [u8]) -> Bool {
+    claim if both_start(self, other, bytes) { same_key(self, other) }
 
-    proof items_are_unambiguous(self, other, bytes)
+    proof items_show_their_end(self, other, bytes)
+
+    true
+  }
+
+  spec fn follows_equality(self, other: Self) -> Bool {
+    claim if self == self { same_key(self, other) == (self == other) }
+
+    proof items_follow_equality(self, other)
 
     true
   }
@@ -115,16 +146,28 @@ fn put_items<T: Keyed>(items: [T], edit out: List<u8>) {
   for item in items { item.put_key(edit out) }
 }
 
-proof fn items_are_unambiguous<T: Keyed>(a: [T], b: [T], bytes: [u8]) {
+proof fn items_show_their_end<T: Keyed>(a: [T], b: [T], bytes: [u8]) {
   spec both_fit = items_encoding(a).is_prefix_of(bytes) and items_encoding(b).is_prefix_of(bytes)
 
-  claim if a.size == b.size and both_fit { identical(a, b) }
+  claim if a.size == b.size and both_fit { items_encoding(a) == items_encoding(b) }
 
   if a.size == b.size and a.size > 0 and both_fit {
     prove items_encoding(a) == a[0].encoding() + items_encoding(a[1..])
     prove items_encoding(b) == b[0].encoding() + items_encoding(b[1..])
-    _ = a[0].is_unambiguous(b[0], bytes)
-    items_are_unambiguous(a[1..], b[1..], after(bytes, a[0].encoding().size))
+    _ = a[0].shows_its_end(b[0], bytes)
+    items_show_their_end(a[1..], b[1..], after(bytes, a[0].encoding().size))
+  }
+}
+
+proof fn items_follow_equality<T: Keyed>(a: [T], b: [T]) {
+  claim if a.size == b.size and a == a { (items_encoding(a) == items_encoding(b)) == (a == b) }
+
+  if a.size == b.size and a.size > 0 {
+    prove items_encoding(a) == a[0].encoding() + items_encoding(a[1..])
+    prove items_encoding(b) == b[0].encoding() + items_encoding(b[1..])
+    _ = a[0].shows_its_end(b[0], items_encoding(a))
+    _ = a[0].follows_equality(b[0])
+    items_follow_equality(a[1..], b[1..])
   }
 }
 
@@ -135,6 +178,8 @@ proof fn number_comes_first(number: Int, width: Int, rest: [u8], bytes: [u8]) {
     big_endian(bytes[..width]) == number and rest.is_prefix_of(bytes[width..])
   }
 }
+
+pub spec fn same_key<T: Keyed>(a: T, b: T) -> Bool { a.encoding() == b.encoding() }
 
 spec fn both_start<T: Keyed>(a: T, b: T, bytes: [u8]) -> Bool {
   a.encoding().is_prefix_of(bytes) and b.encoding().is_prefix_of(bytes)
@@ -151,10 +196,16 @@ every Canonical of Keyed is Keyed {
   spec fn encoding(self) -> List<u8> { @canonical().encoding() }
   fn put_key(self, edit out: List<u8>) { @canonical().put_key(edit out) }
 
-  spec fn is_unambiguous(self, other: Self, bytes: [u8]) -> Bool {
-    claim if both_start(self, other, bytes) { identical(self, other) }
+  spec fn shows_its_end(self, other: Self, bytes: [u8]) -> Bool {
+    claim if both_start(self, other, bytes) { same_key(self, other) }
 
-    @canonical().is_unambiguous(other.canonical(), bytes)
+    @canonical().shows_its_end(other.canonical(), bytes)
+  }
+
+  spec fn follows_equality(self, other: Self) -> Bool {
+    claim if self == self { same_key(self, other) == (self == other) }
+
+    @canonical().follows_equality(other.canonical())
   }
 }
 
@@ -174,17 +225,25 @@ every record of Keyed is Keyed {
     for part in Self { self[part].put_key(edit out) }
   }
 
-  spec fn is_unambiguous(self, other: Self, bytes: [u8]) -> Bool {
-    claim if both_start(self, other, bytes) { identical(self, other) }
+  spec fn shows_its_end(self, other: Self, bytes: [u8]) -> Bool {
+    claim if both_start(self, other, bytes) { same_key(self, other) }
 
     var at = 0
     for part in Self {
-      prove if both_start(self, other, bytes) {
-        both_start(self[part], other[part], after(bytes, at))
-      }
+      _ = self[part].shows_its_end(other[part], after(bytes, at))
+      at += self[part].encoding().size
+    }
 
-      _ = self[part].is_unambiguous(other[part], after(bytes, at))
-      prove if both_start(self, other, bytes) { identical(self[part], other[part]) }
+    true
+  }
+
+  spec fn follows_equality(self, other: Self) -> Bool {
+    claim if self == self { same_key(self, other) == (self == other) }
+
+    var at = 0
+    for part in Self {
+      _ = self[part].shows_its_end(other[part], after(@encoding(), at))
+      _ = self[part].follows_equality(other[part])
       at += self[part].encoding().size
     }
 
@@ -227,14 +286,31 @@ every variant of Keyed is Keyed {
     }
   }
 
-  spec fn is_unambiguous(self, other: Self, bytes: [u8]) -> Bool {
-    claim if both_start(self, other, bytes) { identical(self, other) }
+  spec fn shows_its_end(self, other: Self, bytes: [u8]) -> Bool {
+    claim if both_start(self, other, bytes) { same_key(self, other) }
 
     match self {
       for case(values) => if other is case(others) {
         var at = 4
         for part in case {
-          _ = values[part].is_unambiguous(others[part], after(bytes, at))
+          _ = values[part].shows_its_end(others[part], after(bytes, at))
+          at += values[part].encoding().size
+        }
+      }
+    }
+
+    true
+  }
+
+  spec fn follows_equality(self, other: Self) -> Bool {
+    claim if self == self { same_key(self, other) == (self == other) }
+
+    match self {
+      for case(values) => if other is case(others) {
+        var at = 4
+        for part in case {
+          _ = values[part].shows_its_end(others[part], after(@encoding(), at))
+          _ = values[part].follows_equality(others[part])
           at += values[part].encoding().size
         }
       }
@@ -255,20 +331,17 @@ every wrapper of Keyed is Keyed {
     for part in Self { self[part].put_key(edit out) }
   }
 
-  spec fn is_unambiguous(self, other: Self, bytes: [u8]) -> Bool {
-    claim if both_start(self, other, bytes) { identical(self, other) }
+  spec fn shows_its_end(self, other: Self, bytes: [u8]) -> Bool {
+    claim if both_start(self, other, bytes) { same_key(self, other) }
 
-    var at = 0
-    for part in Self {
-      prove if both_start(self, other, bytes) {
-        both_start(self[part], other[part], after(bytes, at))
-      }
+    for part in Self { _ = self[part].shows_its_end(other[part], bytes) }
+    true
+  }
 
-      _ = self[part].is_unambiguous(other[part], after(bytes, at))
-      prove if both_start(self, other, bytes) { identical(self[part], other[part]) }
-      at += self[part].encoding().size
-    }
+  spec fn follows_equality(self, other: Self) -> Bool {
+    claim if self == self { same_key(self, other) == (self == other) }
 
+    for part in Self { _ = self[part].follows_equality(other[part]) }
     true
   }
 }

@@ -29,7 +29,7 @@ pub data Sample {
 pub proof fn keys_are_equal_exactly_when_records_are(a: Sample, b: Sample) {
   claim (patricia.key(a) == patricia.key(b)) == (a == b)
 
-  keyed.keys_diverge(a, b)
+  keyed.keys_follow_equality(a, b)
 }
 
 proof fn paths_are_equal_exactly_when_records_are(a: Sample, b: Sample) {
@@ -37,7 +37,7 @@ proof fn paths_are_equal_exactly_when_records_are(a: Sample, b: Sample) {
     (first == second) == (a == b)
   }
 
-  keyed.keys_diverge(a, b)
+  keyed.keys_follow_equality(a, b)
 }
 
 pub proof fn a_trie_has_just_its_records(records: List<Sample>, record: Sample) {

@@ -75,5 +75,5 @@ pub proof fn equal_or_collide<T: Keyed>(claimed: T, real: T) {
     identical(claimed, real) or keys_of(claimed, real).collide()
   }
 
-  keyed.keys_diverge(claimed, real)
+  keyed.keys_follow_equality(claimed, real)
 }

@@ -105,7 +105,8 @@ data Account { id: Int }
 Account is patricia.Keyed {
   spec fn encoding(self) -> List<u8> { [0] }
   fn put_key(self, edit out: List<u8>) { out.push(0) }
-  spec fn is_unambiguous(self, other: Self, bytes: [u8]) -> Bool { true }
+  spec fn shows_its_end(self, other: Self, bytes: [u8]) -> Bool { true }
+  spec fn follows_equality(self, other: Self) -> Bool { true }
 }
 fn main() { _ = patricia.key(Account { id: 1 }) }
 END
