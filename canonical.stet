@@ -4,12 +4,22 @@ import time
 import type_parts { Slice }
 import uuid
 import ./keyed { Keyed }
+import ./proofs/collections
 
 // A type that has the key of another value. Two of its values must be equal exactly when their
 // canonical forms are.
 pub trait Canonical {
   type Form
   canonical(self) -> Self.Form uses nothing
+
+  // This is that rule, as a lemma. It's only proved for a type whose keys a proof relies on.
+  internal spec keeps_equality(self, other: Self) -> Bool {
+    claim if self == self {
+      @canonical() == @canonical() and (@canonical() == other.canonical()) == (self == other)
+    }
+
+    true
+  }
 }
 
 // ## Numbers
@@ -108,14 +118,44 @@ Slice<T: Copy> is Canonical {
 // `==` ignores the order of a Set's items and of a Map's entries, so their keys are sorted.
 Set<T: Keyed> is Canonical {
   fn canonical(self) -> List<List<u8>> { @map(item => keyed.key(item)).sorted() }
+
+  spec fn keeps_equality(self, other: Self) -> Bool {
+    claim if self == self { (@canonical() == other.canonical()) == (self == other) }
+
+    proof collections.sets_keep_equality(self, other)
+
+    true
+  }
 }
 
 Map<K: Keyed, V: Keyed> is Canonical {
   fn canonical(self) -> List<List<u8>> {
-    @map((name, value) => keyed.key(name) + keyed.key(value)).sorted()
+    claim collections.is_sorting(result, collections.entry_encodings(self))
+
+    @map((name, value) => keyed.entry_key(name, value)).sorted()
+  }
+
+  spec fn keeps_equality(self, other: Self) -> Bool {
+    claim if self == self { (@canonical() == other.canonical()) == (self == other) }
+
+    proof collections.maps_keep_equality(self, other, @canonical(), other.canonical())
+
+    true
   }
 }
 
 Deque<T: Keyed> is Canonical {
-  fn canonical(self) -> List<List<u8>> { @map(item => keyed.key(item)) }
+  fn canonical(self) -> List<List<u8>> {
+    claim result == @items().map(item => item.encoding())
+
+    @map(item => keyed.key(item))
+  }
+
+  spec fn keeps_equality(self, other: Self) -> Bool {
+    claim if self == self { (@canonical() == other.canonical()) == (self == other) }
+
+    proof collections.deques_keep_equality(self, other)
+
+    true
+  }
 }

@@ -31,6 +31,15 @@ pub fn key<T: Keyed>(record: T) -> List<u8> {
   out
 }
 
+// Returns one key followed by another, for an entry of a Map.
+pub fn entry_key<K: Keyed, V: Keyed>(name: K, value: V) -> List<u8> {
+  claim result == name.encoding() + value.encoding()
+
+  var out = key(name)
+  value.put_key(edit out)
+  out
+}
+
 pub proof fn no_key_starts_another<T: Keyed>(a: T, b: T) {
   claim if a.encoding().is_prefix_of(b.encoding()) { same_key(a, b) }
 
@@ -152,8 +161,8 @@ proof fn items_show_their_end<T: Keyed>(a: [T], b: [T], bytes: [u8]) {
   claim if a.size == b.size and both_fit { items_encoding(a) == items_encoding(b) }
 
   if a.size == b.size and a.size > 0 and both_fit {
-    prove items_encoding(a) == a[0].encoding() + items_encoding(a[1..])
-    prove items_encoding(b) == b[0].encoding() + items_encoding(b[1..])
+    first_item_comes_first(a)
+    first_item_comes_first(b)
     _ = a[0].shows_its_end(b[0], bytes)
     items_show_their_end(a[1..], b[1..], after(bytes, a[0].encoding().size))
   }
@@ -163,12 +172,20 @@ proof fn items_follow_equality<T: Keyed>(a: [T], b: [T]) {
   claim if a.size == b.size and a == a { (items_encoding(a) == items_encoding(b)) == (a == b) }
 
   if a.size == b.size and a.size > 0 {
-    prove items_encoding(a) == a[0].encoding() + items_encoding(a[1..])
-    prove items_encoding(b) == b[0].encoding() + items_encoding(b[1..])
+    first_item_comes_first(a)
+    first_item_comes_first(b)
     _ = a[0].shows_its_end(b[0], items_encoding(a))
     _ = a[0].follows_equality(b[0])
     items_follow_equality(a[1..], b[1..])
   }
+}
+
+proof fn first_item_comes_first<T: Keyed>(items: [T]) {
+  require items.size > 0
+
+  claim items_encoding(items) == items[0].encoding() + items_encoding(items[1..])
+
+  flat_map_join(items[..1], items[1..], item => item.encoding())
 }
 
 proof fn number_comes_first(number: Int, width: Int, rest: [u8], bytes: [u8]) {
@@ -205,6 +222,7 @@ every Canonical of Keyed is Keyed {
   spec fn follows_equality(self, other: Self) -> Bool {
     claim if self == self { same_key(self, other) == (self == other) }
 
+    _ = @keeps_equality(other)
     @canonical().follows_equality(other.canonical())
   }
 }

@@ -2,6 +2,8 @@
 // proved at the types that it's given, so the laws here are about a record with a part of each
 // kind.
 
+import time
+import uuid
 import ./keyed
 import ./patricia { ExclusionProof, InclusionProof, Root, Step, Trie }
 import ./proofs/completeness
@@ -28,6 +30,69 @@ pub data Sample {
 
 pub proof fn keys_are_equal_exactly_when_records_are(a: Sample, b: Sample) {
   claim (patricia.key(a) == patricia.key(b)) == (a == b)
+
+  keyed.keys_follow_equality(a, b)
+}
+
+pub type Usd = Decimal(2)
+pub type LotId = distinct u16
+pub type Sheet { rows: List<Text> }
+pub type Row = index of Sheet.rows
+
+pub data Scalars {
+  wide: i128,
+  price: Usd,
+  lot: LotId,
+  row: Row,
+  wait: Duration,
+  at: Moment,
+  date: time.Date,
+  time_of_day: time.TimeOfDay,
+  stamp: time.Timestamp,
+  id: uuid.Uuid,
+}
+
+pub proof fn so_are_those_of_numbers_times_and_ids(a: Scalars, b: Scalars) {
+  claim (patricia.key(a) == patricia.key(b)) == (a == b)
+
+  keyed.keys_follow_equality(a, b)
+}
+
+pub type Outline = item(u8) | group(List<Outline>)
+pub type Chain = end | link(Frozen<Text>, Box<Chain>)
+pub data Nested { outline: Outline, chain: Chain, name: Str, numbers: [u16] }
+
+pub proof fn so_are_those_of_recursive_types_and_borrows(a: Nested, b: Nested) {
+  claim (patricia.key(a) == patricia.key(b)) == (a == b)
+
+  keyed.keys_follow_equality(a, b)
+}
+
+// The limit shows that an item's own key fits in a list. Any limit that does would serve.
+pub type Name = Text where it.size <= 1 << 32
+pub data Collections { seen: Set<Name>, owners: Map<u16, Name>, queue: Deque<u32> }
+
+pub proof fn so_are_those_of_collections(a: Collections, b: Collections) {
+  claim (patricia.key(a) == patricia.key(b)) == (a == b)
+
+  keyed.keys_follow_equality(a, b)
+}
+
+pub proof fn so_are_those_of_floats_but_all_nans_share_one(a: F64, b: F64, c: F32, d: F32) {
+  claim (patricia.key(a) == patricia.key(b)) == (a == b or (a.is_nan() and b.is_nan()))
+  claim (patricia.key(c) == patricia.key(d)) == (c == d or (c.is_nan() and d.is_nan()))
+
+  keyed.keys_follow_equality(a, b)
+  keyed.keys_follow_equality(b, a)
+  keyed.keys_follow_equality(c, d)
+  keyed.keys_follow_equality(d, c)
+}
+
+pub data Readings { place: u8, values: List<F64>, lowest: F32? }
+
+// Only a record with a NaN in it isn't equal to itself.
+pub proof fn so_are_those_of_records_with_floats(a: Readings, b: Readings) {
+  claim if a == a { (patricia.key(a) == patricia.key(b)) == (a == b) }
 
   keyed.keys_follow_equality(a, b)
 }
