@@ -50,6 +50,8 @@ test "a Set's or a Map's key doesn't depend on its order, and a Deque's does" {
     == "0000000000000002" + "0000000000000001" + "01" + "0000000000000001" + "02"
   expect hex_key(Map.of_pairs([(1, 5), (2, 6)])) == hex_key(Map.of_pairs([(2, 6), (1, 5)]))
   expect hex_key(Map.of_pairs([(1, 5), (2, 6)])) != hex_key(Map.of_pairs([(1, 6), (2, 5)]))
+  expect hex_key(Map.of_pairs([(u8(2), u8(5)), (1, 6)]))
+    == "0000000000000002" + "0000000000000002" + "0106" + "0000000000000002" + "0205"
 
   var forward = Deque<Int>(), backward = Deque<Int>()
   for n in [1, 2] {
@@ -65,6 +67,77 @@ data Assorted { wide: i128, price: Usd, at: Moment, seen: Set<Bool>, stock: Map<
 test "unequal values' keys differ, and neither starts with the other" (a: Assorted, b: Assorted) {
   expect keys_agree(a.wide, b.wide) and keys_agree(a.price, b.price) and keys_agree(a.at, b.at)
   expect keys_agree(a.seen, b.seen) and keys_agree(a.stock, b.stock) and keys_agree(a, b)
+}
+
+// Values that are drawn apart differ everywhere, so this also changes one field at a time.
+test "so do those of dates and times of day" (
+  a: time.Date,
+  b: time.Date,
+  c: time.TimeOfDay,
+  d: time.TimeOfDay,
+) {
+  expect keys_agree(a, b) and keys_agree(c, d)
+  for (year, month, day) in [
+    (b.year, a.month, a.day),
+    (a.year, b.month, a.day),
+    (a.year, a.month, b.day),
+  ] {
+    if time.Date.of(year, month, day) is some(near) { expect keys_agree(a, near) }
+  }
+
+  expect keys_agree(c, time.TimeOfDay { ..c, hour: d.hour })
+  expect keys_agree(c, time.TimeOfDay { ..c, minute: d.minute })
+  expect keys_agree(c, time.TimeOfDay { ..c, second: d.second })
+  expect keys_agree(c, time.TimeOfDay { ..c, ms: d.ms })
+}
+
+test "so do those of timestamps and durations" (a: Int, b: Int, c: Duration, d: Duration) {
+  stamp = time.Timestamp.from_nanos(a)
+  for nanos in [a, b, a ^ 1, a -% 1_000_000_000] {
+    expect keys_agree(stamp, time.Timestamp.from_nanos(nanos))
+  }
+
+  expect keys_agree(c, d) and keys_agree(c, c + 1us)
+}
+
+test "so do those of ids" (a: uuid.Uuid, b: uuid.Uuid) {
+  expect keys_agree(a, b) and keys_agree(a, uuid.Uuid { high: a.low, low: a.high })
+  expect keys_agree(a, uuid.Uuid { ..a, high: b.high })
+    and keys_agree(a, uuid.Uuid { ..a, low: b.low })
+}
+
+// Pushes the items before `split` at the front and the rest at the back, so the layout varies.
+fn deque_of(items: [Text], split: Size) -> Deque<Text> {
+  var deque = Deque<Text>()
+  front = items.first_items(split)
+  for item in reverse front { deque.push_front(item) }
+  for item in items[front.size..] { deque.push_back(item) }
+  deque
+}
+
+test "a Deque's key goes by its items, and not by their layout" (
+  a: List<Text>,
+  b: List<Text>,
+  split: u8,
+) {
+  expect hex_key(deque_of(a, split)) == hex_key(deque_of(a, 0))
+  expect hex_key(deque_of(a, split)) == hex_key(a.map(item => keyed.key(item)))
+  for other in [b, a + b, a.reversed()] {
+    expect keys_agree(deque_of(a, split), deque_of(other, 0))
+  }
+}
+
+test "a Set's or a Map's key goes by what it has now" (entries: List<(Text, Text)>, gone: Text) {
+  var map = Map.of_pairs(entries), backward = Map<Text, Text>()
+  for entry in reverse map.entry_list() { backward[entry.key] = entry.value }
+  expect hex_key(backward) == hex_key(map)
+  expect hex_key(Set.of(backward.keys())) == hex_key(Set.of(map.keys()))
+
+  backward[gone] = gone
+  expect keys_agree(backward, map) and keys_agree(Set.of(backward.keys()), Set.of(map.keys()))
+  _ = backward.swap_remove(gone)
+  _ = map.swap_remove(gone)
+  expect hex_key(backward) == hex_key(map)
 }
 
 test "floats have equal keys when they're equal, or both NaN" (a: F64, b: F64, c: F32, d: F32) {
