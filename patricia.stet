@@ -8,6 +8,7 @@ import json { Json }
 import ./canonical
 import ./keyed
 import ./nibbles
+import ./proofs/overlap
 import ./step
 import ./verifier
 import ./tree { Query, Tree }
@@ -71,10 +72,14 @@ internal spec fn Proof.steps(self) -> List<Step> {
 // ## The publisher's side
 
 // A set of records. It keeps their keys, and not the records themselves.
-pub type Trie<T: Keyed> { internal tree: Tree, pub readonly size: Size }
+pub type Trie<T: Keyed> { internal readonly tree: Tree, pub readonly size: Size }
+  claim every method {
+    if (old self).has_only_keys() { @has_only_keys() }
+  }
 
 pub fn Trie.new() -> Trie<T> {
   claim result.size == 0 and every query: Query { not result.holds(query.path) }
+  claim result.has_only_keys()
 
   Trie { tree: none, size: 0 }
 }
@@ -86,8 +91,16 @@ pub fn Trie.of(records: [T]) -> Trie<T> {
     result.holds(query.path) == any record in records { path_of(record) == query.path }
   }
 
+  claim result.has_only_keys()
+  claim tree.paths_overlap never called
+
   var trie = Trie<T>.new()
-  for record in records { _ = trie.add_path(path_of(record)) }
+  for record in records {
+    invariant trie.has_only_keys()
+
+    _ = trie.add(record)
+  }
+
   trie.cache_digests()
   trie
 }
@@ -100,12 +113,18 @@ pub fn Trie.insert(edit self, record: T) -> Bool {
     @holds(query.path) == (query.path == path_of(record) or (old self).holds(query.path))
   }
 
-  is_new = @add_path(path_of(record))
+  claim if (old self).has_only_keys() { tree.paths_overlap never called }
+
+  is_new = @add(record)
   @cache_digests()
   is_new
 }
 
-fn Trie.add_path(edit self, path: [Nibble]) -> Bool {
+fn Trie.add(edit self, record: T) -> Bool {
+  claim if (old self).has_only_keys() { tree.paths_overlap never called }
+
+  path = path_of(record)
+  proof overlap.a_key_never_overlaps(@tree, record, path)
   if tree.has(@tree, path) { return false }
   @tree = tree.with_path(@tree.take(), path)
   @size += 1
@@ -183,6 +202,13 @@ pub fn Root.excluded(self, verified: Excluded<T>) -> read T? {
 // Returns where the absent record's path leaves the trie.
 pub fn gap_of<T: Keyed>(verified: Excluded<T>) -> Gap { reveal verified.gap }
 
-internal fn path_of<T: Keyed>(record: T) -> List<Nibble> { nibbles.split(keyed.key(record)) }
+internal fn path_of<T: Keyed>(record: T) -> List<Nibble> {
+  claim nibbles.spell(result, record.encoding())
+
+  nibbles.split(keyed.key(record))
+}
 
 internal spec fn Trie.holds(self, path: [Nibble]) -> Bool { tree.holds(@tree, path) }
+
+// True of every trie that can be built, since `new` and `of` claim it, and every method keeps it.
+internal spec fn Trie.has_only_keys(self) -> Bool { overlap.has_only_keys<T>(@tree) }

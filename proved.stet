@@ -244,3 +244,44 @@ pub proof fn a_seal_opens_only_with_its_root(
     }
   }
 }
+
+// `never panics` can't have a condition, so it lets `paths_overlap` off, and the next claim says
+// that it isn't called.
+pub fn building_never_panics(records: [Sample]) {
+  claim never panics except [tree.paths_overlap, "deep recursion"]
+  claim tree.paths_overlap never called
+
+  _ = Trie.of(records)
+}
+
+pub fn an_insert_never_panics(edit trie: Trie<Sample>, record: Sample) {
+  require trie.size < 1 << 56
+  proved require trie.has_only_keys()
+
+  claim never panics except [tree.paths_overlap, "deep recursion"]
+  claim tree.paths_overlap never called
+
+  _ = trie.insert(record)
+}
+
+pub fn answering_never_panics(trie: Trie<Sample>, record: Sample) {
+  claim never panics except ["deep recursion"]
+
+  _ = (trie.has(record), trie.root(), trie.proof_for(record))
+}
+
+pub fn verifying_never_panics(
+  root: Root<Sample>,
+  record: Sample,
+  steps: List<Step>,
+  is_inclusion: Bool,
+) {
+  claim never panics
+  claim terminates
+
+  if is_inclusion {
+    _ = root.verify_inclusion(record, InclusionProof { steps })
+  } else {
+    _ = root.verify_exclusion(record, ExclusionProof { steps })
+  }
+}

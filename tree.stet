@@ -78,6 +78,25 @@ pub fn has(tree: Tree, path: [Nibble]) -> Bool {
   visit.node.shape is :leaf(ending) and visit.rest == ending
 }
 
+// Whether the path stops above the leaves, or is a leaf's path with some added or taken off its
+// end.
+pub spec fn overlaps(tree: Tree, path: [Nibble]) -> Bool {
+  tree is some(node) and node.overlaps(path)
+}
+
+pub spec fn Node.overlaps(self, path: [Nibble]) -> Bool {
+  match @shape {
+    :leaf(rest) => path != rest and (path.is_prefix_of(rest) or rest.is_prefix_of(path))
+    :extension(run, child) => if run.is_prefix_of(path) {
+      child.overlaps(path[run.size..])
+    } else {
+      path.is_prefix_of(run)
+    }
+    :branch(children) =>
+      path.size == 0 or (children.get(path[0]) is some(some(child)) and child.overlaps(path[1..]))
+  }
+}
+
 // Returns a tree that has `path` as well.
 // allow(deep-input): to be n branches deep, a tree needs n keys that average n / 4 bytes or more.
 pub fn with_path(take tree: Tree, path: [Nibble]) -> Box<Node> {
@@ -86,6 +105,8 @@ pub fn with_path(take tree: Tree, path: [Nibble]) -> Box<Node> {
   }
 
   claim if (old tree)?.shape is some(:branch(_)) { result.shape is :branch(_) }
+  claim if not overlaps(old tree, path) { paths_overlap never called }
+  claim never panics except [paths_overlap, "deep recursion"]
   claim terminates
   decreases path.size
 
@@ -123,7 +144,7 @@ fn first_difference(a: [Nibble], b: [Nibble]) -> Size {
   at
 }
 
-fn paths_overlap() -> never { panic("no key of a type is the start of another") }
+pub fn paths_overlap() -> never { panic("no key of a type is the start of another") }
 
 // Returns a tree that follows `path` up to `at`, and there branches into the rest of it and
 // `other`.

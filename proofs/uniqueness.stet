@@ -50,7 +50,7 @@ proof fn outer_slots_differ(children: [Tree]) {
 }
 
 // A node's least path, or its greatest.
-spec fn outer_path(node: Node, is_last: Bool) -> List<Nibble> {
+pub spec fn outer_path(node: Node, is_last: Bool) -> List<Nibble> {
   claim node.holds(result)
 
   match node.shape {
