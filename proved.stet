@@ -1,16 +1,17 @@
-// This file is only here for its proofs, and the package's users can't import it. Generic code is
-// proved at the types that it's given, so the laws here are about a record with a part of each
-// kind.
+// This file is only here for its proofs, and the package's users can't import it. A law with a T is
+// proved for any record type. The others are about sample records with a part of each kind.
 
 import time
 import uuid
-import ./keyed
+import ./keyed { Keyed }
 import ./patricia { ExclusionProof, InclusionProof, Root, Step, Trie }
 import ./proofs/completeness
 import ./proofs/consistency
 import ./proofs/soundness
 import ./proofs/uniqueness
 import ./tree { Query }
+
+// ## Keys
 
 pub type Share = u8 where it <= 100
 pub type Tenure = vacant | leased(Text, u32)
@@ -105,6 +106,8 @@ proof fn paths_are_equal_exactly_when_records_are(a: Sample, b: Sample) {
   keyed.keys_follow_equality(a, b)
 }
 
+// ## Tries and their proofs
+
 pub proof fn a_trie_has_just_its_records(records: List<Sample>, record: Sample) {
   claim if Trie.of(records) returns trie { trie.has(record) == records.has(record) }
 
@@ -147,9 +150,9 @@ pub proof fn an_absent_record_has_an_exclusion_proof(trie: Trie<Sample>, record:
   soundness.verdict_is_right(trie.tree, trie.proof_for(record).steps(), path)
 }
 
-pub proof fn a_forged_proof_takes_a_collision(
-  trie: Trie<Sample>,
-  record: Sample,
+pub proof fn a_forged_proof_takes_a_collision<T: Keyed + Copy>(
+  trie: Trie<T>,
+  record: T,
   steps: List<Step>,
 ) {
   spec path = patricia.path_of(record)
@@ -167,9 +170,9 @@ pub proof fn a_forged_proof_takes_a_collision(
 }
 
 // A verifier can't know that a trie has the root that it was given, so these two take any root.
-pub proof fn no_root_shows_a_record_both_present_and_absent(
-  root: Root<Sample>,
-  record: Sample,
+pub proof fn no_root_shows_a_record_both_present_and_absent<T: Keyed + Copy>(
+  root: Root<T>,
+  record: T,
   inclusion: InclusionProof,
   exclusion: ExclusionProof,
 ) {
@@ -182,9 +185,9 @@ pub proof fn no_root_shows_a_record_both_present_and_absent(
   consistency.only_one_proof_verifies(root.digest, inclusion.steps, exclusion.steps, path)
 }
 
-pub proof fn no_root_has_two_proofs_of_one_answer(
-  root: Root<Sample>,
-  record: Sample,
+pub proof fn no_root_has_two_proofs_of_one_answer<T: Keyed + Copy>(
+  root: Root<T>,
+  record: T,
   a: List<Step>,
   b: List<Step>,
 ) {
@@ -204,7 +207,7 @@ pub proof fn no_root_has_two_proofs_of_one_answer(
 }
 
 // This covers tries however they were built, since `new`, `of` and `insert` claim what they hold.
-pub proof fn the_same_paths_give_the_same_root(a: Trie<Sample>, b: Trie<Sample>) {
+pub proof fn the_same_paths_give_the_same_root<T: Keyed>(a: Trie<T>, b: Trie<T>) {
   require every query: Query { a.holds(query.path) == b.holds(query.path) }
 
   claim a.root() == b.root()
@@ -244,6 +247,8 @@ pub proof fn a_seal_opens_only_with_its_root(
     }
   }
 }
+
+// ## Panics
 
 // `never panics` can't have a condition, so it lets `paths_overlap` off, and the next claim says
 // that it isn't called.
