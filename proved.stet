@@ -248,6 +248,10 @@ pub proof fn a_seal_opens_only_with_its_root(
   }
 }
 
+pub proof fn a_root_is_read_back_from_its_text(root: Root<Sample>) {
+  claim Root<Sample>.read("{root}") == root
+}
+
 // ## Panics
 
 // `never panics` can't have a condition, so it lets `paths_overlap` off, and the next claim says

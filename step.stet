@@ -11,7 +11,18 @@ pub type Digest = [u8; 32]
 // whose query ended there.
 pub type Step = empty | leaf(Digest) | extension(List<Nibble>, Digest) | branch(List<Digest?>)
 
+// The spec's rule for a node. It's kept apart from the code that tests it, so that a slip shows.
+pub spec fn Step.is_well_formed(self) -> Bool {
+  if self is :extension(run, _) { return run.size > 0 }
+  :branch(slots) = self else return true
+  slots.size == 16 and any j in 0..16 {
+    any i in 0..j { slots[i] is not none and slots[j] is not none }
+  }
+}
+
 pub fn Step.is_compact(self) -> Bool {
+  claim result == @is_well_formed()
+
   match self {
     :empty | :leaf(_) => true
     :extension(run, _) => not run.is_empty()

@@ -57,6 +57,10 @@ pub fn link_of(step: Step, path: [Nibble]) -> Link? {
 // Returns where the path leaves the trie, or none if it's in it.
 pub fn find_gap(root: Digest, steps: [Step], path: [Nibble]) -> Gap? fails Rejection {
   claim verdict(root, steps, path) == if succeeds { some(result is none) } else { none }
+  claim if succeeds {
+    every step in steps { step.is_well_formed() }
+  }
+
   claim never panics
   claim terminates
 

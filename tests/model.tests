@@ -1,7 +1,7 @@
-// Works out a root straight from the format in README.md, with no tree and none of the package's
-// hashing. The known roots only have a few shapes of trie, and this covers the others.
+// Works out roots and gaps straight from README.md and NOTES.md, with no tree and none of the
+// package's hashing. The known roots only have a few shapes of trie, and this covers the others.
 
-import patricia { Trie }
+import patricia { Gap, Trie }
 import sha256
 
 fn count_of(count: Size) -> List<u8> { copy u64(count).be_bytes()[..] }
@@ -50,4 +50,34 @@ test "a trie has the root that the format describes" (entries: List<Entry>) {
 test "so does a trie whose branches are full" {
   records = List.filled_by(256, at => u8(at))
   expect Trie.of(records).root().digest[..] == plain_root(records.map(byte => [byte].list()))
+}
+
+fn shared_size(a: Str, b: Str) -> Size { a.bytes.common_prefix(b.bytes).size }
+
+// Where a path leaves a set of others, all written as hex digits.
+fn plain_gap(paths: [Text], absent: Str) -> Gap {
+  depth = paths.map(path => shared_size(path, absent)).max()
+    else return Gap { obstacle: :empty_trie, depth: 0 }
+
+  nearest = paths.filter(path => shared_size(path, absent) == depth)
+  if nearest is [only] {
+    below_forks = paths.filter(path => path != only).map(path => shared_size(path, only) + 1)
+    return Gap { obstacle: :other_leaf, depth: below_forks.max() else 0 }
+  }
+
+  is_fork = nearest.any(path => path[depth] != nearest[0][depth])
+  Gap { obstacle: if is_fork { :empty_slot } else { :other_extension }, depth }
+}
+
+test "in every set of six keys, each absent record's gap is where its path leaves the others" {
+  keys = [u16(0x0000), 0x0001, 0x0010, 0x0111, 0x0112, 0x1000]
+  members = each(0..64)
+  records = List.filled_by(6, at => at).filter(at => (members >> at) & 1 == 1).map(at => keys[at])
+  trie = Trie.of(records)
+  for absent in keys.list() + [0x0002, 0x0100, 0x1001, 0xffff] {
+    if records.has(absent) { continue }
+    :exclusion(exclusion) = trie.proof_for(absent) else panic("it isn't in the set")
+    expect patricia.gap_of(trie.root().verify_exclusion(absent, exclusion))
+      == plain_gap(records.map(record => Int(record).hex(4)), Int(absent).hex(4))
+  }
 }
