@@ -172,8 +172,6 @@ proof fn items_follow_equality<T: Keyed>(a: [T], b: [T]) {
   claim if a.size == b.size and a == a { (items_encoding(a) == items_encoding(b)) == (a == b) }
 
   if a.size == b.size and a.size > 0 {
-    first_item_comes_first(a)
-    first_item_comes_first(b)
     _ = a[0].shows_its_end(b[0], items_encoding(a))
     _ = a[0].follows_equality(b[0])
     items_follow_equality(a[1..], b[1..])
@@ -184,8 +182,6 @@ proof fn first_item_comes_first<T: Keyed>(items: [T]) {
   require items.size > 0
 
   claim items_encoding(items) == items[0].encoding() + items_encoding(items[1..])
-
-  flat_map_join(items[..1], items[1..], item => item.encoding())
 }
 
 proof fn number_comes_first(number: Int, width: Int, rest: [u8], bytes: [u8]) {

@@ -82,11 +82,6 @@ pub proof fn so_are_those_of_collections(a: Collections, b: Collections) {
 pub proof fn so_are_those_of_floats_but_all_nans_share_one(a: F64, b: F64, c: F32, d: F32) {
   claim (patricia.key(a) == patricia.key(b)) == (a == b or (a.is_nan() and b.is_nan()))
   claim (patricia.key(c) == patricia.key(d)) == (c == d or (c.is_nan() and d.is_nan()))
-
-  keyed.keys_follow_equality(a, b)
-  keyed.keys_follow_equality(b, a)
-  keyed.keys_follow_equality(c, d)
-  keyed.keys_follow_equality(d, c)
 }
 
 pub data Readings { place: u8, values: List<F64>, lowest: F32? }

@@ -27,14 +27,6 @@ spec fn is_within(a: [List<u8>], b: [List<u8>]) -> Bool {
   every one in a { b.has(one) }
 }
 
-proof fn counts_once(keys: [List<u8>], one: List<u8>) {
-  require has_no_repeats(keys)
-
-  claim keys.count_of(one) == if keys.has(one) { 1 } else { 0 }
-
-  if keys.size > 0 { counts_once(keys[..keys.size - 1], one) }
-}
-
 proof fn same_members_are_a_permutation(a: [List<u8>], b: [List<u8>]) {
   require has_no_repeats(a), has_no_repeats(b)
 
@@ -42,9 +34,6 @@ proof fn same_members_are_a_permutation(a: [List<u8>], b: [List<u8>]) {
 
   prove every one in a + b {
     (a.count_of(one) == b.count_of(one)) == (a.has(one) == b.has(one))
-  } by {
-    counts_once(a, one)
-    counts_once(b, one)
   }
 }
 
@@ -60,15 +49,7 @@ proof fn sorting_forgets_only_the_order(
 
   claim (first == second) == is_permutation(a, b)
 
-  if is_permutation(a, b) {
-    prove is_permutation(b, second)
-    permutation_transitive(first, a, b)
-    permutation_transitive(first, b, second)
-    permutation_sorted(first, second, (x, y) => x < y)
-  } else if first == second {
-    prove is_permutation(a, first)
-    permutation_transitive(a, first, b)
-  }
+  if is_permutation(a, b) { permutation_sorted(first, second, (x, y) => x < y) }
 }
 
 pub proof fn sets_keep_equality<T: Keyed + Key>(a: Set<T>, b: Set<T>) {
@@ -95,12 +76,10 @@ pub proof fn sets_keep_equality<T: Keyed + Key>(a: Set<T>, b: Set<T>) {
     keyed.keys_follow_equality(x, y)
   }
 
-  prove has_no_repeats(ours)
-  prove has_no_repeats(theirs)
   prove is_within(ours, theirs) == every x in a { b.has(x) }
   prove is_within(theirs, ours) == every x in b { a.has(x) }
   same_members_are_a_permutation(ours, theirs)
-  sorted_is_a_sorting(ours)
+  sorted_is_a_sorting(ours)  // Each side's form is its keys in order.
   sorted_is_a_sorting(theirs)
   sorting_forgets_only_the_order(ours, theirs, ours.sorted(), theirs.sorted())
 }
@@ -155,13 +134,9 @@ pub proof fn maps_keep_equality<K: Keyed + Key, V: Keyed>(
     entries_follow_equality(k, x, l, y)
   }
 
-  prove has_no_repeats(ours)
-  prove has_no_repeats(theirs)
+  prove has_no_repeats(ours) and has_no_repeats(theirs)  // No two entries have the same name.
   if a == a {
     prove is_within(ours, theirs) == every k, x in a { b.get(k) is some(y) and x == y }
-    prove if is_within(theirs, ours) {
-      every k, y in b { a.has(k) }
-    }
 
     prove if a == b {
       every k, y in b { a.get(k) is some(x) and x == y }
@@ -172,8 +147,6 @@ pub proof fn maps_keep_equality<K: Keyed + Key, V: Keyed>(
     } by {
       if a.get(k) is some(x) { entries_follow_equality(k, x, k, y) }
     }
-
-    prove if a == b { is_within(theirs, ours) }
   }
 
   same_members_are_a_permutation(ours, theirs)
