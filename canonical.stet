@@ -11,15 +11,6 @@ import ./proofs/collections
 pub trait Canonical {
   type Form
   canonical(self) -> Self.Form uses nothing
-
-  // This is that rule, as a lemma. It's only proved for a type whose keys a proof relies on.
-  internal spec keeps_equality(self, other: Self) -> Bool {
-    claim if self == self {
-      @canonical() == @canonical() and (@canonical() == other.canonical()) == (self == other)
-    }
-
-    true
-  }
 }
 
 // ## Numbers
@@ -118,14 +109,6 @@ Slice<T: Copy> is Canonical {
 // `==` ignores the order of a Set's items and of a Map's entries, so their keys are sorted.
 Set<T: Keyed> is Canonical {
   fn canonical(self) -> List<List<u8>> { @map(item => keyed.key(item)).sorted() }
-
-  spec fn keeps_equality(self, other: Self) -> Bool {
-    claim if self == self { (@canonical() == other.canonical()) == (self == other) }
-
-    proof collections.sets_keep_equality(self, other)
-
-    true
-  }
 }
 
 Map<K: Keyed, V: Keyed> is Canonical {
@@ -134,14 +117,6 @@ Map<K: Keyed, V: Keyed> is Canonical {
 
     @map((name, value) => keyed.entry_key(name, value)).sorted()
   }
-
-  spec fn keeps_equality(self, other: Self) -> Bool {
-    claim if self == self { (@canonical() == other.canonical()) == (self == other) }
-
-    proof collections.maps_keep_equality(self, other, @canonical(), other.canonical())
-
-    true
-  }
 }
 
 Deque<T: Keyed> is Canonical {
@@ -149,13 +124,5 @@ Deque<T: Keyed> is Canonical {
     claim result == @items().map(item => item.encoding())
 
     @map(item => keyed.key(item))
-  }
-
-  spec fn keeps_equality(self, other: Self) -> Bool {
-    claim if self == self { (@canonical() == other.canonical()) == (self == other) }
-
-    proof collections.deques_keep_equality(self, other)
-
-    true
   }
 }

@@ -8,6 +8,7 @@ import json { Json }
 import ./canonical
 import ./keyed
 import ./nibbles
+import ./proofs/key_laws { stands_apart }
 import ./proofs/overlap
 import ./step
 import ./verifier
@@ -92,7 +93,7 @@ pub fn Trie.of(records: [T]) -> Trie<T> {
   }
 
   claim result.has_only_keys()
-  claim tree.paths_overlap never called
+  claim if every record in records { stands_apart(record) } { tree.paths_overlap never called }
 
   var trie = Trie<T>.new()
   for record in records {
@@ -113,7 +114,7 @@ pub fn Trie.insert(edit self, record: T) -> Bool {
     @holds(query.path) == (query.path == path_of(record) or (old self).holds(query.path))
   }
 
-  claim if (old self).has_only_keys() { tree.paths_overlap never called }
+  claim if stands_apart(record) and (old self).has_only_keys() { tree.paths_overlap never called }
 
   is_new = @add(record)
   @cache_digests()
@@ -121,7 +122,7 @@ pub fn Trie.insert(edit self, record: T) -> Bool {
 }
 
 fn Trie.add(edit self, record: T) -> Bool {
-  claim if (old self).has_only_keys() { tree.paths_overlap never called }
+  claim if stands_apart(record) and (old self).has_only_keys() { tree.paths_overlap never called }
 
   path = path_of(record)
   proof overlap.a_key_never_overlaps(@tree, record, path)

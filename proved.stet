@@ -7,6 +7,7 @@ import ./keyed { Keyed }
 import ./patricia { ExclusionProof, InclusionProof, Root, Step, Trie }
 import ./proofs/completeness
 import ./proofs/consistency
+import ./proofs/key_laws
 import ./proofs/soundness
 import ./proofs/uniqueness
 import ./tree { Query }
@@ -32,7 +33,7 @@ pub data Sample {
 pub proof fn keys_are_equal_exactly_when_records_are(a: Sample, b: Sample) {
   claim (patricia.key(a) == patricia.key(b)) == (a == b)
 
-  keyed.keys_follow_equality(a, b)
+  key_laws.keys_follow_equality(a, b)
 }
 
 pub type Usd = Decimal(2)
@@ -56,7 +57,7 @@ pub data Scalars {
 pub proof fn so_are_those_of_numbers_times_and_ids(a: Scalars, b: Scalars) {
   claim (patricia.key(a) == patricia.key(b)) == (a == b)
 
-  keyed.keys_follow_equality(a, b)
+  key_laws.keys_follow_equality(a, b)
 }
 
 pub type Outline = item(u8) | group(List<Outline>)
@@ -66,7 +67,7 @@ pub data Nested { outline: Outline, chain: Chain, name: Str, numbers: [u16] }
 pub proof fn so_are_those_of_recursive_types_and_borrows(a: Nested, b: Nested) {
   claim (patricia.key(a) == patricia.key(b)) == (a == b)
 
-  keyed.keys_follow_equality(a, b)
+  key_laws.keys_follow_equality(a, b)
 }
 
 // The limit shows that an item's own key fits in a list. Any limit that does would serve.
@@ -76,7 +77,7 @@ pub data Collections { seen: Set<Name>, owners: Map<u16, Name>, queue: Deque<u32
 pub proof fn so_are_those_of_collections(a: Collections, b: Collections) {
   claim (patricia.key(a) == patricia.key(b)) == (a == b)
 
-  keyed.keys_follow_equality(a, b)
+  key_laws.keys_follow_equality(a, b)
 }
 
 pub proof fn so_are_those_of_floats_but_all_nans_share_one(a: F64, b: F64, c: F32, d: F32) {
@@ -90,7 +91,7 @@ pub data Readings { place: u8, values: List<F64>, lowest: F32? }
 pub proof fn so_are_those_of_records_with_floats(a: Readings, b: Readings) {
   claim if a == a { (patricia.key(a) == patricia.key(b)) == (a == b) }
 
-  keyed.keys_follow_equality(a, b)
+  key_laws.keys_follow_equality(a, b)
 }
 
 proof fn paths_are_equal_exactly_when_records_are(a: Sample, b: Sample) {
@@ -98,7 +99,7 @@ proof fn paths_are_equal_exactly_when_records_are(a: Sample, b: Sample) {
     (first == second) == (a == b)
   }
 
-  keyed.keys_follow_equality(a, b)
+  key_laws.keys_follow_equality(a, b)
 }
 
 // ## Tries and their proofs
@@ -255,6 +256,10 @@ pub fn building_never_panics(records: [Sample]) {
   claim never panics except [tree.paths_overlap, "deep recursion"]
   claim tree.paths_overlap never called
 
+  prove every record in records { key_laws.stands_apart(record) } by {
+    key_laws.no_key_starts_another(record)
+  }
+
   _ = Trie.of(records)
 }
 
@@ -265,6 +270,7 @@ pub fn an_insert_never_panics(edit trie: Trie<Sample>, record: Sample) {
   claim never panics except [tree.paths_overlap, "deep recursion"]
   claim tree.paths_overlap never called
 
+  proof key_laws.no_key_starts_another(record)
   _ = trie.insert(record)
 }
 

@@ -3,7 +3,8 @@
 // A Set's or a Map's keys have no repeats, so once they're sorted they say just which are there.
 
 import ../canonical { Canonical }
-import ../keyed { Keyed, key, same_key }
+import ../keyed { Keyed, key }
+import ./key_laws { Lawful, same_key }
 
 pub spec fn entry_encodings<K: Keyed + Key, V: Keyed>(map: Map<K, V>) -> List<List<u8>> {
   map.entry_list().map(entry => entry_encoding(entry.key, entry.value))
@@ -52,7 +53,7 @@ proof fn sorting_forgets_only_the_order(
   if is_permutation(a, b) { permutation_sorted(first, second, (x, y) => x < y) }
 }
 
-pub proof fn sets_keep_equality<T: Keyed + Key>(a: Set<T>, b: Set<T>) {
+pub proof fn sets_keep_equality<T: Lawful + Key>(a: Set<T>, b: Set<T>) {
   spec ours = a.map(item => key(item))
   spec theirs = b.map(item => key(item))
 
@@ -61,19 +62,19 @@ pub proof fn sets_keep_equality<T: Keyed + Key>(a: Set<T>, b: Set<T>) {
   prove every x in a {
     every y in a { same_key(x, y) == (x == y) }
   } by {
-    keyed.keys_follow_equality(x, y)
+    key_laws.keys_follow_equality(x, y)
   }
 
   prove every x in b {
     every y in b { same_key(x, y) == (x == y) }
   } by {
-    keyed.keys_follow_equality(x, y)
+    key_laws.keys_follow_equality(x, y)
   }
 
   prove every x in a {
     every y in b { same_key(x, y) == (x == y) }
   } by {
-    keyed.keys_follow_equality(x, y)
+    key_laws.keys_follow_equality(x, y)
   }
 
   prove is_within(ours, theirs) == every x in a { b.has(x) }
@@ -84,18 +85,18 @@ pub proof fn sets_keep_equality<T: Keyed + Key>(a: Set<T>, b: Set<T>) {
   sorting_forgets_only_the_order(ours, theirs, ours.sorted(), theirs.sorted())
 }
 
-proof fn entries_follow_equality<K: Keyed + Key, V: Keyed>(a: K, x: V, b: K, y: V) {
+proof fn entries_follow_equality<K: Lawful + Key, V: Lawful>(a: K, x: V, b: K, y: V) {
   spec is_same = entry_encoding(a, x) == entry_encoding(b, y)
 
   claim if is_same { a == b }
   claim if x == x { is_same == (a == b and x == y) }
 
   _ = a.shows_its_end(b, entry_encoding(a, x))
-  keyed.keys_follow_equality(a, b)
-  keyed.keys_follow_equality(x, y)
+  key_laws.keys_follow_equality(a, b)
+  key_laws.keys_follow_equality(x, y)
 }
 
-pub proof fn maps_keep_equality<K: Keyed + Key, V: Keyed>(
+pub proof fn maps_keep_equality<K: Lawful + Key, V: Lawful>(
   a: Map<K, V>,
   b: Map<K, V>,
   first: [List<u8>],
@@ -153,12 +154,12 @@ pub proof fn maps_keep_equality<K: Keyed + Key, V: Keyed>(
   sorting_forgets_only_the_order(ours, theirs, first, second)
 }
 
-pub proof fn deques_keep_equality<T: Keyed>(a: Deque<T>, b: Deque<T>) {
+pub proof fn deques_keep_equality<T: Lawful>(a: Deque<T>, b: Deque<T>) {
   claim if a == a { (a.canonical() == b.canonical()) == (a == b) }
 
   prove every at in 0..min(a.size, b.size) {
     if a[at] == a[at] { same_key(a[at], b[at]) == (a[at] == b[at]) }
   } by {
-    keyed.keys_follow_equality(a[at], b[at])
+    key_laws.keys_follow_equality(a[at], b[at])
   }
 }

@@ -4,6 +4,7 @@
 import ../keyed { Keyed }
 import ../nibbles { Nibble, spell }
 import ../tree { Node, Query, Tree }
+import ./key_laws { keys_nest, stands_apart }
 import ./uniqueness { outer_path }
 
 pub spec fn has_only_keys<T: Keyed>(top: Tree) -> Bool {
@@ -30,30 +31,28 @@ spec fn culprit(node: Node, path: [Nibble]) -> List<Nibble> {
   }
 }
 
-proof fn no_path_starts_another<T: Keyed>(a: T, b: T, first: [Nibble], second: [Nibble]) {
-  claim if spell(first, a.encoding())
-      and spell(second, b.encoding())
-      and first.is_prefix_of(second) {
-    first == second
-  }
+proof fn paths_nest_like_keys<T: Keyed>(a: T, b: T, first: [Nibble], second: [Nibble]) {
+  spec is_start =
+    spell(first, a.encoding()) and spell(second, b.encoding()) and first.is_prefix_of(second)
 
-  keyed.no_key_starts_another(a, b)
+  claim if is_start and first != second { keys_nest(a, b) and keys_nest(b, a) }
+
+  prove if is_start { a.encoding().is_prefix_of(b.encoding()) }
 }
 
 pub proof fn a_key_never_overlaps<T: Keyed>(top: Tree, record: T, path: [Nibble]) {
-  claim if has_only_keys<T>(top) and spell(path, record.encoding()) { not tree.overlaps(top, path) }
+  claim if stands_apart(record) and has_only_keys<T>(top) and spell(path, record.encoding()) {
+    not tree.overlaps(top, path)
+  }
 
-  if top is some(node) {
+  if top is some(node) and node.overlaps(path) and spell(path, record.encoding()) {
     query = Query { path: culprit(node, path) }
+    prove tree.holds(top, query.path)
     prove every other: T {
-      if spell(path, record.encoding()) and spell(query.path, other.encoding()) {
-        not node.overlaps(path)
-      }
+      if spell(query.path, other.encoding()) { keys_nest(record, other) }
     } by {
-      no_path_starts_another(record, other, path, query.path)
-      no_path_starts_another(other, record, query.path, path)
+      paths_nest_like_keys(record, other, path, query.path)
+      paths_nest_like_keys(other, record, query.path, path)
     }
-
-    prove if node.overlaps(path) { tree.holds(top, query.path) }
   }
 }

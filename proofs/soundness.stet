@@ -8,6 +8,7 @@ import ../nibbles { Nibble }
 import ../step { Step, hash_of, sha256_of }
 import ../tree { Node, Tree, step_of }
 import ../verifier { verdict }
+import ./key_laws { Lawful }
 
 pub spec data Suspects { claimed: List<u8> = [], real: List<u8> = [] }
 
@@ -70,10 +71,10 @@ proof fn verdict_is_right_below(node: Node, steps: [Step], path: List<Nibble>) {
   }
 }
 
-pub proof fn equal_or_collide<T: Keyed>(claimed: T, real: T) {
+pub proof fn equal_or_collide<T: Lawful>(claimed: T, real: T) {
   claim if hash_of(claimed) == hash_of(real) {
     identical(claimed, real) or keys_of(claimed, real).collide()
   }
 
-  keyed.keys_follow_equality(claimed, real)
+  key_laws.keys_follow_equality(claimed, real)
 }

@@ -69,6 +69,15 @@ fn main() {
 }
 END
 
+# A line for Keyed makes its program prove the trait's claims, so those have to be easy at any type.
+accepted 'A record that lends floats and collections' <<'END'
+type Account { rate: F64, roles: Set<Text>, limits: Map<Text, Int>, notes: Deque<Text> }
+Account is patricia.Keyed { may read }
+fn main() {
+  _ = patricia.Trie.of([Account { rate: 0.5, roles: Set(), limits: Map(), notes: Deque() }])
+}
+END
+
 refused 'A record that skips a field' 'Account skips a field' <<'END'
 type Account { id: Int, balance: Int = 0 }
 Account is patricia.Keyed { may read; skip balance }
@@ -105,8 +114,6 @@ data Account { id: Int }
 Account is patricia.Keyed {
   spec fn encoding(self) -> List<u8> { [0] }
   fn put_key(self, edit out: List<u8>) { out.push(0) }
-  spec fn shows_its_end(self, other: Self, bytes: [u8]) -> Bool { true }
-  spec fn follows_equality(self, other: Self) -> Bool { true }
 }
 fn main() { _ = patricia.key(Account { id: 1 }) }
 END
