@@ -80,8 +80,8 @@ pub proof fn sets_keep_equality<T: Lawful + Key>(a: Set<T>, b: Set<T>) {
   prove is_within(ours, theirs) == every x in a { b.has(x) }
   prove is_within(theirs, ours) == every x in b { a.has(x) }
   same_members_are_a_permutation(ours, theirs)
-  sorted_is_a_sorting(ours)  // Each side's form is its keys in order.
-  sorted_is_a_sorting(theirs)
+  sorted_is_a_sorting(ours)    // One form is its keys in order,
+  sorted_is_a_sorting(theirs)  // and so is the other.
   sorting_forgets_only_the_order(ours, theirs, ours.sorted(), theirs.sorted())
 }
 

@@ -130,8 +130,8 @@ proof fn items_show_their_end<T: Lawful>(a: [T], b: [T], bytes: [u8]) {
   claim if a.size == b.size and both_fit { items_encoding(a) == items_encoding(b) }
 
   if a.size == b.size and a.size > 0 and both_fit {
-    first_item_comes_first(a)
-    first_item_comes_first(b)
+    first_item_comes_first(a)  // The bytes start with one list's first item,
+    first_item_comes_first(b)  // and also with the other's.
     _ = a[0].shows_its_end(b[0], bytes)
     items_show_their_end(a[1..], b[1..], after(bytes, a[0].encoding().size))
   }

@@ -31,15 +31,6 @@ spec fn culprit(node: Node, path: [Nibble]) -> List<Nibble> {
   }
 }
 
-proof fn paths_nest_like_keys<T: Keyed>(a: T, b: T, first: [Nibble], second: [Nibble]) {
-  spec is_start =
-    spell(first, a.encoding()) and spell(second, b.encoding()) and first.is_prefix_of(second)
-
-  claim if is_start and first != second { keys_nest(a, b) and keys_nest(b, a) }
-
-  prove if is_start { a.encoding().is_prefix_of(b.encoding()) }
-}
-
 pub proof fn a_key_never_overlaps<T: Keyed>(top: Tree, record: T, path: [Nibble]) {
   claim if stands_apart(record) and has_only_keys<T>(top) and spell(path, record.encoding()) {
     not tree.overlaps(top, path)
@@ -47,12 +38,8 @@ pub proof fn a_key_never_overlaps<T: Keyed>(top: Tree, record: T, path: [Nibble]
 
   if top is some(node) and node.overlaps(path) and spell(path, record.encoding()) {
     query = Query { path: culprit(node, path) }
-    prove tree.holds(top, query.path)
     prove every other: T {
       if spell(query.path, other.encoding()) { keys_nest(record, other) }
-    } by {
-      paths_nest_like_keys(record, other, path, query.path)
-      paths_nest_like_keys(other, record, query.path, path)
     }
   }
 }
