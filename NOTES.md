@@ -11,6 +11,9 @@
 4. Nobody can convince me that an absent record is in the set, or that a present one isn't, short of finding a SHA-256 collision.
 5. No extension node has an empty path, and no branch node has fewer than two children.
 6. If I'm handed a verified value, the package checked a proof of that record against that root.
+7. Whatever root I'm given, nobody can show me one record both present and absent under it, short of finding a SHA-256 collision.
+8. No record makes an insert panic, and no proof makes the verifier panic, short of running out of stack or memory.
+9. A root or a proof that has been handed out is still read, and still verifies, in later versions.
 
 ## Other rules
 - Records can't be removed from a trie. To publish a smaller set, build a new one.

@@ -96,20 +96,35 @@ A key's path is its hex digits, or nibbles. A node's digest is the SHA-256 of th
 A Digest is an array of 32 bytes, and a Nibble takes one byte. `empty` is the trie with no records. A leaf has the SHA-256 of the key of the `List<Nibble>` that's left of its path. An extension has its run and its child's digest, and a branch has 16 slots. This isn't Ethereum's format.
 
 ## What's proved
-The laws that mention records are in proved.stet. They're proved for one sample record type, with integers of up to 64 bits, Bool, Char, Text, a list, an array, a tuple, an optional, a variant and a refined type in it. They cover the calls that return.
-- Two records have equal keys exactly when they're equal.
-- A trie has just the records that it was given.
-- The root depends only on the set of records, and not on their order or on repeats.
-- A present record gets an inclusion proof that verifies. An absent one gets an exclusion proof that verifies, unless its path has the same SHA-256 as the leaf that it reaches.
+The laws that mention records are in proved.stet. Except for those on panics, they cover the calls that return.
+
+**For any record type that can be copied,** with two records counting as one if they have the same key:
 - If any proof at all verifies a false answer against a trie's root, then that proof and the trie give a SHA-256 collision.
-- No extension has an empty path, and no branch has fewer than two children.
+- Under any root, even one that no trie has, an inclusion proof and an exclusion proof of one record can't both verify, unless the two give a collision. Nor can two different proofs of the same answer. That doesn't show that a root is a trie's, so under a made-up one a record may have no proof at all.
+- Two tries that have the same records have the same root.
+- No extension has an empty path, and no branch has fewer than two children. The verifier accepts no proof that has such a step.
+
+**Two records have equal keys exactly when they're equal.** That's proved at sample types, which between them have every kind of part in the table of keys. It isn't proved again at your own type. It stops in two places:
+- A float's key is shared only by equal floats, or by all NaNs. For a record that holds floats, the law leaves out one with a NaN in it.
+- In the samples of a Set, a Map and a Deque, an item is a number or a text of up to 4 GiB.
+
+**For one sample record type,** with integers of up to 64 bits, Bool, Char, Text, a list, an array, a tuple, an optional, a variant and a refined type in it:
+- A trie has just the records that it was given, and its root doesn't depend on their order or on repeats.
+- A present record gets an inclusion proof that verifies. An absent one gets an exclusion proof that verifies, unless its path has the same SHA-256 as the leaf that it reaches.
 - A verified value gives back the record that was checked, and only with the root that it was checked against.
-- Following a proof's steps always ends, and never panics.
+- A root is read back from the text that it prints as.
+- Verifying a proof always ends, and never panics.
+- No key is the start of another, so building a trie and inserting into it never panic over that. Nor do they, `has`, `root` or `proof_for` panic in any other way, short of running out of stack or memory, or of a trie having 2^56 records.
 
-The compiler ensures that no other module can make, change or decode a verified value.
+**Refused by the compiler:** making, changing or decoding a verified value outside the package, reading one without a root, a key that's written by hand, and a record that skips a field, or has its own `equals` and no canonical form. test/misuse.sh tries each from a program that imports the package.
 
-**Only tested:** the keys of other types (floats, i128, Decimals, indexes, times, ids, Sets, Maps, Deques, borrows, Box, Frozen, recursive types and your own canonical forms), that the bytes and hashes are as described above, the size of a trie from `Trie.of`, what a `Gap` and a `Rejection` say, and sending roots and proofs as text, JSON or bytes.
+**Only tested:**
+- That the bytes of keys and the hashes are as described above, against known values and a plain model.
+- Sending roots and proofs as JSON or bytes. tests/golden/ has a proof of each kind from the first version, which still has to be read, to verify and to be written the same way.
+- The size of a trie from `Trie.of`, what a `Gap` and a `Rejection` say, and which texts are refused as roots.
+- That digests are cached after each call, which keeps proofs cheap. That a cached one is right is proved.
+- Keys from a canonical form of your own, on one example. Nothing checks that your form agrees with your `equals`.
 
-**Checked as it runs:** an insert panics if one key is the start of another, which the key format rules out, or if it runs out of stack. A trie 60,000 nodes deep, made from 900 MB of keys that were chosen for it, fits in a native program's stack.
+**Checked as it runs:** a call panics if it runs out of stack. A trie 60,000 nodes deep, made from 900 MB of keys that were chosen for it, fits in a native program's stack. At other types than the sample, an insert would also panic if one key were the start of another, which the key format rules out.
 
 **Assumed:** that nobody can find a SHA-256 collision, and that std's SHA-256 is right.
