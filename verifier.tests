@@ -64,6 +64,16 @@ test "a node that no trie has is rejected, even under a root that was made for i
   expect find_gap(hash(step), [step], [5]) fails :malformed_step
 }
 
+test "a set that has a record can't be passed off as empty" {
+  leaf = Step.leaf(hash<List<Nibble>>([5]))
+  var digests = List<Digest?>.filled(16, none)
+  digests[0] = hash(Step.empty)
+  digests[1] = hash(leaf)
+  top = Step.branch(digests)
+  expect find_gap(hash(top), [top, leaf], [1, 5]) is none
+  expect find_gap(hash(top), [top, :empty], [0, 5]) fails :malformed_step
+}
+
 // A dishonest publisher can hash any nodes into a root, such as a branch over an empty trie or an
 // extension over a leaf.
 type Bit = u8 where it <= 1
