@@ -165,7 +165,7 @@ pub proof fn a_forged_proof_takes_a_collision<T: Keyed + Copy>(
   soundness.verdict_is_right(trie.tree, steps, path)
 }
 
-// A verifier can't know that a trie has the root that it was given, so these two take any root.
+// A verifier can't know that a trie has the root that it was given, so these three take any root.
 pub proof fn no_root_shows_a_record_both_present_and_absent<T: Keyed + Copy>(
   root: Root<T>,
   record: T,
@@ -200,6 +200,16 @@ pub proof fn no_root_has_two_proofs_of_one_answer<T: Keyed + Copy>(
   }
 
   consistency.only_one_proof_verifies(root.digest, a, b, patricia.path_of(record))
+}
+
+pub proof fn only_an_empty_set_is_shown_empty<T: Keyed + Copy>(
+  root: Root<T>,
+  record: T,
+  exclusion: ExclusionProof,
+) {
+  claim if root.verify_exclusion(record, exclusion) returns verified {
+    if patricia.gap_of(verified).obstacle is :empty_trie { root == Trie<T>.new().root() }
+  }
 }
 
 // This covers tries however they were built, since `new`, `of` and `insert` claim what they hold.

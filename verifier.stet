@@ -61,6 +61,10 @@ pub fn find_gap(root: Digest, steps: [Step], path: [Nibble]) -> Gap? fails Rejec
     every step in steps { step.is_well_formed() }
   }
 
+  claim if succeeds and result is some(gap) and gap.obstacle is :empty_trie {
+    root == hash_of(Step.empty)
+  }
+
   claim never panics
   claim terminates
 

@@ -121,3 +121,29 @@ test "under a made-up root, only one of the proofs that can be made verifies" (
   has_empty_run = proofs.any(steps => steps.last() is some(:extension([], _)))
   expect accepted.size == 1 or (accepted.is_empty() and has_empty_run)
 }
+
+// Whether a gap in `absent`'s path can be true of a set that has `present`.
+fn leaves_room_for(gap: Gap, absent: [Nibble], present: [Nibble]) -> Bool {
+  match gap.obstacle {
+    :empty_trie => false
+    :empty_slot | :other_extension => absent.common_prefix(present).size <= gap.depth
+    :other_leaf => absent != present
+  }
+}
+
+test "under a made-up root, no gap denies a record that can be shown present" (top: MadeUp) {
+  proofs = descents(top)
+  root = hash(proofs[0][0])
+  paths: List<List<Nibble>> = [[], [0], [1], [0, 0], [0, 1], [1, 0], [1, 1]]
+  var present = List<List<Nibble>>(), gaps = List<(List<Nibble>, Gap)>()
+  for path in paths {
+    for steps in proofs {
+      found = find_gap(root, steps, path) catch _ { continue }
+      if found is some(gap) { gaps.push((path, gap)) } else { present.push(path) }
+    }
+  }
+
+  for (absent, gap) in gaps {
+    expect present.all(path => leaves_room_for(gap, absent, path))
+  }
+}
