@@ -17,7 +17,7 @@
 
 ## Other rules
 - Records can't be removed from a trie. To publish a smaller set, build a new one.
-- The verifier rejects a proof that has steps after the path's end, an extension with an empty path, or a branch that doesn't have 16 slots and at least two children, even if its hashes match the root.
+- The verifier rejects a proof that has steps after the path's end, an empty node below the top, an extension with an empty path, or a branch that doesn't have 16 slots and at least two children, even if its hashes match the root.
 - A root is read in upper or lower case, and printed in lower case.
 - Text is keyed by its bytes, as `==` compares it, so two Unicode spellings of one name are two records.
 - A gap's depth counts the nibbles that the proof shows to match. At an extension that includes the matching part of its run, and at a leaf it stops where the leaf starts.

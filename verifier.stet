@@ -30,6 +30,7 @@ pub spec fn verdict(expected: Digest, steps: [Step], path: [Nibble]) -> Bool? {
   step = try steps.first()
   if hash_of(step) != expected or not step.is_compact() { return none }
   if link_of(step, path) is some(link) {
+    if steps.get(1) is some(:empty) { return none }
     return verdict(link.digest, steps[1..], path[link.size..])
   }
 
@@ -70,10 +71,18 @@ pub fn find_gap(root: Digest, steps: [Step], path: [Nibble]) -> Gap? fails Rejec
 
   var expected = root, depth: Size = 0
   for at, step in steps {
-    invariant verdict(expected, steps[at..], path[depth..]) == verdict(root, steps, path)
+    invariant verdict(root, steps, path)
+      == if at > 0 and steps.get(at) is some(:empty) {
+        none
+      } else {
+        verdict(expected, steps[at..], path[depth..])
+      }
 
     if hash(step) != expected { fail :wrong_hash }
     if not step.is_compact() { fail :malformed_step }
+
+    // Only a whole trie can be empty. An empty child would be reported as an empty set.
+    if at > 0 and step is :empty { fail :malformed_step }
     link = link_of(step, path[depth..]) else {
       if at + 1 < steps.size { fail :too_many_steps }
       return gap_at(step, path, depth)

@@ -111,6 +111,18 @@ fn verifies(root: Digest, steps: [Step], path: [Nibble]) -> Bool {
   true
 }
 
+// Whether the path comes to an empty node below the top, or to an extension with no run.
+fn meets_a_flaw(node: MadeUp, path: [Bit], is_top: Bool) -> Bool {
+  match node {
+    :empty => not is_top
+    :leaf(_) => false
+    :extension(run, child) =>
+      run.is_empty() or (path.strip_prefix(run) is some(rest) and meets_a_flaw(child, rest, false))
+    :branch(left, right) => path.first() is some(bit)
+      and meets_a_flaw(if bit == 0 { left } else { right }, path[1..], false)
+  }
+}
+
 test "under a made-up root, only one of the proofs that can be made verifies" (
   top: MadeUp,
   run: Run,
@@ -118,8 +130,7 @@ test "under a made-up root, only one of the proofs that can be made verifies" (
   proofs = descents(top)
   root = hash(proofs[0][0])
   accepted = Set.of(proofs.filter(steps => verifies(root, steps, nibbles_of(run))))
-  has_empty_run = proofs.any(steps => steps.last() is some(:extension([], _)))
-  expect accepted.size == 1 or (accepted.is_empty() and has_empty_run)
+  expect accepted.size == if meets_a_flaw(top, run, true) { 0 } else { 1 }
 }
 
 // Whether a gap in `absent`'s path can be true of a set that has `present`.
