@@ -78,6 +78,12 @@ fn main() {
 }
 END
 
+accepted 'A record that holds itself through a Map' <<'END'
+type Folder { name: Text, children: Map<Text, Folder> }
+Folder is patricia.Keyed { may read }
+fn main() { _ = patricia.Trie.of([Folder { name: "/", children: Map() }]) }
+END
+
 refused 'A record that skips a field' 'Account skips a field' <<'END'
 type Account { id: Int, balance: Int = 0 }
 Account is patricia.Keyed { may read; skip balance }
