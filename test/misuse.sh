@@ -78,11 +78,27 @@ fn main() {
 }
 END
 
-accepted 'A record that holds itself through a Map' <<'END'
-type Folder { name: Text, children: Map<Text, Folder> }
-Folder is patricia.Keyed { may read }
-fn main() { _ = patricia.Trie.of([Folder { name: "/", children: Map() }]) }
+# Nothing can be proved of a Shelf's key, since the prover can't see that its recursion ends. So
+# this fails if a line for Keyed leaves its program with any claim about keys to prove.
+for children in 'List<Folder>' 'Box<Folder>?' 'Map<Text, Folder>' 'Deque<Folder>' Value Shelf Bag; do
+  accepted "A record that holds itself through $children" <<END
+pub type Value = number(F64) | folder(Box<Folder>) | object(Map<Text, Value>)
+
+pub type Shelf { folders: List<Folder> }
+pub Shelf is patricia.Canonical {
+  fn canonical(self) -> List<Folder> { @folders.sorted_by(folder => folder.name[..]) }
+}
+
+pub type Bag { folders: List<Folder> }
+pub Bag is patricia.Canonical {
+  fn canonical(self) -> List<List<u8>> { @folders.map(folder => patricia.key(folder)).sorted() }
+}
+
+pub type Folder { name: Text, children: $children }
+pub Folder is patricia.Keyed { may read }
+fn main() { _ = patricia.Trie<Folder>.of([]) }
 END
+done
 
 refused 'A record that skips a field' 'Account skips a field' <<'END'
 type Account { id: Int, balance: Int = 0 }
