@@ -4,7 +4,6 @@ import time
 import type_parts { Slice }
 import uuid
 import ./keyed { Keyed }
-import ./proofs/collections
 
 // A type that has the key of another value. Two of its values must be equal exactly when their
 // canonical forms are.
@@ -113,16 +112,10 @@ Set<T: Keyed> is Canonical {
 
 Map<K: Keyed, V: Keyed> is Canonical {
   fn canonical(self) -> List<List<u8>> {
-    claim collections.is_sorting(result, collections.entry_encodings(self))
-
     @map((name, value) => keyed.entry_key(name, value)).sorted()
   }
 }
 
 Deque<T: Keyed> is Canonical {
-  fn canonical(self) -> List<List<u8>> {
-    claim result == @items().map(item => item.encoding())
-
-    @map(item => keyed.key(item))
-  }
+  fn canonical(self) -> List<List<u8>> { @map(item => keyed.key(item)) }
 }

@@ -7,16 +7,17 @@ import type_parts { Array, Refused }
 import ./canonical { Canonical }
 
 // The members are internal, since a key that was written by hand could give two records one key.
+//
+// Each `put_key` claims that it adds the encoding, and so is proved at the types that a law uses.
+// The trait mustn't claim that itself. An importer would have to prove it at each of its lines for
+// Keyed, and its program would be refused where that's too hard.
 pub trait Keyed reads {
   internal spec encoding(self) -> List<u8>
 
   internal put_key(self, edit out: List<u8>) uses nothing
-    claim out == old out + @encoding()
 }
 
 pub fn key<T: Keyed>(record: T) -> List<u8> {
-  claim result == record.encoding()
-
   var out = List<u8>()
   record.put_key(edit out)
   out
@@ -24,8 +25,6 @@ pub fn key<T: Keyed>(record: T) -> List<u8> {
 
 // Returns one key followed by another, for an entry of a Map.
 pub fn entry_key<K: Keyed, V: Keyed>(name: K, value: V) -> List<u8> {
-  claim result == name.encoding() + value.encoding()
-
   var out = key(name)
   value.put_key(edit out)
   out
@@ -35,22 +34,38 @@ pub fn entry_key<K: Keyed, V: Keyed>(name: K, value: V) -> List<u8> {
 
 u8 is Keyed {
   spec fn encoding(self) -> List<u8> { [self] }
-  fn put_key(self, edit out: List<u8>) { out.push(self) }
+  fn put_key(self, edit out: List<u8>) {
+    claim out == old out + @encoding()
+
+    out.push(self)
+  }
 }
 
 u16 is Keyed {
   spec fn encoding(self) -> List<u8> { big_endian_bytes(Int(self), 2) }
-  fn put_key(self, edit out: List<u8>) { out.put_be16(self) }
+  fn put_key(self, edit out: List<u8>) {
+    claim out == old out + @encoding()
+
+    out.put_be16(self)
+  }
 }
 
 u32 is Keyed {
   spec fn encoding(self) -> List<u8> { big_endian_bytes(Int(self), 4) }
-  fn put_key(self, edit out: List<u8>) { out.put_be32(self) }
+  fn put_key(self, edit out: List<u8>) {
+    claim out == old out + @encoding()
+
+    out.put_be32(self)
+  }
 }
 
 u64 is Keyed {
   spec fn encoding(self) -> List<u8> { big_endian_bytes(Int(self), 8) }
-  fn put_key(self, edit out: List<u8>) { out.put_be64(self) }
+  fn put_key(self, edit out: List<u8>) {
+    claim out == old out + @encoding()
+
+    out.put_be64(self)
+  }
 }
 
 // ## Text and lists
@@ -59,6 +74,8 @@ Text is Keyed {
   spec fn encoding(self) -> List<u8> { big_endian_bytes(@size, 8) + @bytes }
 
   fn put_key(self, edit out: List<u8>) {
+    claim out == old out + @encoding()
+
     out.put_be64(u64(@size))
     out.extend(self)
   }
@@ -68,6 +85,8 @@ List<T: Keyed> is Keyed {
   spec fn encoding(self) -> List<u8> { big_endian_bytes(@size, 8) + items_encoding(self) }
 
   fn put_key(self, edit out: List<u8>) {
+    claim out == old out + @encoding()
+
     out.put_be64(u64(@size))
     put_items(self, edit out)
   }
@@ -76,7 +95,11 @@ List<T: Keyed> is Keyed {
 // An array's size is part of its type, so it isn't written.
 Array<T: Keyed, n> is Keyed {
   spec fn encoding(self) -> List<u8> { items_encoding(self) }
-  fn put_key(self, edit out: List<u8>) { put_items(self, edit out) }
+  fn put_key(self, edit out: List<u8>) {
+    claim out == old out + @encoding()
+
+    put_items(self, edit out)
+  }
 }
 
 pub spec fn items_encoding<T: Keyed>(items: [T]) -> List<u8> {
@@ -94,7 +117,11 @@ fn put_items<T: Keyed>(items: [T], edit out: List<u8>) {
 // This comes before the blocks for parts, so that a record's own form is used if it has one.
 every Canonical of Keyed is Keyed {
   spec fn encoding(self) -> List<u8> { @canonical().encoding() }
-  fn put_key(self, edit out: List<u8>) { @canonical().put_key(edit out) }
+  fn put_key(self, edit out: List<u8>) {
+    claim out == old out + @encoding()
+
+    @canonical().put_key(edit out)
+  }
 }
 
 // ## Types that are made of parts
@@ -109,6 +136,8 @@ every record of Keyed is Keyed {
   }
 
   fn put_key(self, edit out: List<u8>) {
+    claim out == old out + @encoding()
+
     _ = is_whole  // Naming the constant has the build work it out.
     for part in Self { self[part].put_key(edit out) }
   }
@@ -141,6 +170,8 @@ every variant of Keyed is Keyed {
   }
 
   fn put_key(self, edit out: List<u8>) {
+    claim out == old out + @encoding()
+
     match self {
       for case(values) => {
         out.put_be32(u32(case.index))
@@ -158,6 +189,8 @@ every wrapper of Keyed is Keyed {
   }
 
   fn put_key(self, edit out: List<u8>) {
+    claim out == old out + @encoding()
+
     for part in Self { self[part].put_key(edit out) }
   }
 }

@@ -8,8 +8,7 @@ import json { Json }
 import ./canonical
 import ./keyed
 import ./nibbles
-import ./proofs/key_laws { stands_apart }
-import ./proofs/overlap
+import ./proofs/overlap { stands_apart }
 import ./step
 import ./verifier
 import ./tree { Query, Tree }
@@ -204,7 +203,7 @@ pub fn Root.excluded(self, verified: Excluded<T>) -> read T? {
 pub fn gap_of<T: Keyed>(verified: Excluded<T>) -> Gap { reveal verified.gap }
 
 internal fn path_of<T: Keyed>(record: T) -> List<Nibble> {
-  claim nibbles.spell(result, record.encoding())
+  claim overlap.is_path_of(result, record)
 
   nibbles.split(keyed.key(record))
 }

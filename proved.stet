@@ -8,6 +8,7 @@ import ./patricia { ExclusionProof, InclusionProof, Root, Step, Trie }
 import ./proofs/completeness
 import ./proofs/consistency
 import ./proofs/key_laws
+import ./proofs/overlap
 import ./proofs/soundness
 import ./proofs/uniqueness
 import ./tree { Query }
@@ -266,7 +267,7 @@ pub fn building_never_panics(records: [Sample]) {
   claim never panics except [tree.paths_overlap, "deep recursion"]
   claim tree.paths_overlap never called
 
-  prove every record in records { key_laws.stands_apart(record) } by {
+  prove every record in records { overlap.stands_apart(record) } by {
     key_laws.no_key_starts_another(record)
   }
 

@@ -1,22 +1,19 @@
 // Why no key is the start of another, and why only equal values share one.
 //
-// These lemmas have a trait of their own. If they were members of Keyed, an importer would have to
-// prove them at each of its lines for Keyed, and its program would be refused where that's too
-// hard.
+// These lemmas are proved at each type that a law uses. So the claims are on each line, and not on
+// the trait, where they'd have to hold for an unknown type, whose `put_key` claims nothing.
 
 import type_parts { Array }
 import ../canonical { Canonical }
 import ../keyed { Keyed, items_encoding }
 import ./collections
+import ./overlap { keys_nest, stands_apart }
 
-// Only the members' claims matter. The first holds whatever a type's canonical form is, and the
+// Only the lemmas' claims matter. The first holds whatever a type's canonical form is, and the
 // second leaves out a value that isn't equal to itself, as with a NaN.
 pub trait Lawful: Keyed reads {
   spec shows_its_end(self, other: Self, bytes: [u8]) -> Bool
-    claim if both_start(self, other, bytes) { same_key(self, other) }
-
   spec follows_equality(self, other: Self) -> Bool
-    claim if self == self { same_key(self, other) == (self == other) }
 }
 
 pub spec fn same_key<T: Keyed>(a: T, b: T) -> Bool { a.encoding() == b.encoding() }
@@ -27,17 +24,6 @@ spec fn both_start<T: Keyed>(a: T, b: T, bytes: [u8]) -> Bool {
 
 spec fn after(bytes: [u8], count: Int) -> [u8] {
   if 0 <= count <= bytes.size { bytes[count..] } else { [] }
-}
-
-// Whether one's key is the other's with some bytes added.
-pub spec fn keys_nest<T: Keyed>(a: T, b: T) -> Bool {
-  (a.encoding().is_prefix_of(b.encoding()) or b.encoding().is_prefix_of(a.encoding()))
-    and not same_key(a, b)
-}
-
-pub spec fn stands_apart<T: Keyed>(record: T) -> Bool {
-  opaque
-  every other: T { not keys_nest(record, other) }
 }
 
 pub proof fn no_key_starts_another<T: Lawful>(record: T) {
@@ -58,28 +44,73 @@ pub proof fn keys_follow_equality<T: Lawful>(a: T, b: T) {
 // ## Fixed widths and text
 
 u8 is Lawful {
-  spec fn shows_its_end(self, other: Self, bytes: [u8]) -> Bool { true }
-  spec fn follows_equality(self, other: Self) -> Bool { true }
+  spec fn shows_its_end(self, other: Self, bytes: [u8]) -> Bool {
+    claim if both_start(self, other, bytes) { same_key(self, other) }
+
+    true
+  }
+
+  spec fn follows_equality(self, other: Self) -> Bool {
+    claim if self == self { same_key(self, other) == (self == other) }
+
+    true
+  }
 }
 
 u16 is Lawful {
-  spec fn shows_its_end(self, other: Self, bytes: [u8]) -> Bool { true }
-  spec fn follows_equality(self, other: Self) -> Bool { true }
+  spec fn shows_its_end(self, other: Self, bytes: [u8]) -> Bool {
+    claim if both_start(self, other, bytes) { same_key(self, other) }
+
+    true
+  }
+
+  spec fn follows_equality(self, other: Self) -> Bool {
+    claim if self == self { same_key(self, other) == (self == other) }
+
+    true
+  }
 }
 
 u32 is Lawful {
-  spec fn shows_its_end(self, other: Self, bytes: [u8]) -> Bool { true }
-  spec fn follows_equality(self, other: Self) -> Bool { true }
+  spec fn shows_its_end(self, other: Self, bytes: [u8]) -> Bool {
+    claim if both_start(self, other, bytes) { same_key(self, other) }
+
+    true
+  }
+
+  spec fn follows_equality(self, other: Self) -> Bool {
+    claim if self == self { same_key(self, other) == (self == other) }
+
+    true
+  }
 }
 
 u64 is Lawful {
-  spec fn shows_its_end(self, other: Self, bytes: [u8]) -> Bool { true }
-  spec fn follows_equality(self, other: Self) -> Bool { true }
+  spec fn shows_its_end(self, other: Self, bytes: [u8]) -> Bool {
+    claim if both_start(self, other, bytes) { same_key(self, other) }
+
+    true
+  }
+
+  spec fn follows_equality(self, other: Self) -> Bool {
+    claim if self == self { same_key(self, other) == (self == other) }
+
+    true
+  }
 }
 
 Text is Lawful {
-  spec fn shows_its_end(self, other: Self, bytes: [u8]) -> Bool { true }
-  spec fn follows_equality(self, other: Self) -> Bool { true }
+  spec fn shows_its_end(self, other: Self, bytes: [u8]) -> Bool {
+    claim if both_start(self, other, bytes) { same_key(self, other) }
+
+    true
+  }
+
+  spec fn follows_equality(self, other: Self) -> Bool {
+    claim if self == self { same_key(self, other) == (self == other) }
+
+    true
+  }
 }
 
 // ## Lists and arrays

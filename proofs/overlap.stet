@@ -1,16 +1,34 @@
 // A record's path never overlaps a tree that only has paths of records of the same type, which is
 // what an insert would panic over.
 
-import ../keyed { Keyed }
+import ../keyed { Keyed, key }
 import ../nibbles { Nibble, spell }
 import ../tree { Node, Query, Tree }
-import ./key_laws { keys_nest, stands_apart }
 import ./uniqueness { outer_path }
+
+// These are about `key` and not `encoding`, so that a trie's claims hold at an unknown type too.
+
+// Whether one's key is the other's with some bytes added.
+pub spec fn keys_nest<T: Keyed>(a: T, b: T) -> Bool {
+  key(a) returns _
+    and key(b) returns _
+    and key(a) != key(b)
+    and (key(a).is_prefix_of(key(b)) or key(b).is_prefix_of(key(a)))
+}
+
+pub spec fn is_path_of<T: Keyed>(path: [Nibble], record: T) -> Bool {
+  key(record) returns _ and spell(path, key(record))
+}
+
+pub spec fn stands_apart<T: Keyed>(record: T) -> Bool {
+  opaque
+  every other: T { not keys_nest(record, other) }
+}
 
 pub spec fn has_only_keys<T: Keyed>(top: Tree) -> Bool {
   every query: Query {
     if tree.holds(top, query.path) {
-      any record: T { spell(query.path, record.encoding()) }
+      any record: T { is_path_of(query.path, record) }
     }
   }
 }
@@ -32,14 +50,14 @@ spec fn culprit(node: Node, path: [Nibble]) -> List<Nibble> {
 }
 
 pub proof fn a_key_never_overlaps<T: Keyed>(top: Tree, record: T, path: [Nibble]) {
-  claim if stands_apart(record) and has_only_keys<T>(top) and spell(path, record.encoding()) {
+  claim if stands_apart(record) and has_only_keys<T>(top) and is_path_of(path, record) {
     not tree.overlaps(top, path)
   }
 
-  if top is some(node) and node.overlaps(path) and spell(path, record.encoding()) {
+  if top is some(node) and node.overlaps(path) and is_path_of(path, record) {
     query = Query { path: culprit(node, path) }
     prove every other: T {
-      if spell(query.path, other.encoding()) { keys_nest(record, other) }
+      if is_path_of(query.path, other) { keys_nest(record, other) }
     }
   }
 }

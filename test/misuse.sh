@@ -69,7 +69,6 @@ fn main() {
 }
 END
 
-# A line for Keyed makes its program prove the trait's claims, so those have to be easy at any type.
 accepted 'A record that lends floats and collections' <<'END'
 type Account { rate: F64, roles: Set<Text>, limits: Map<Text, Int>, notes: Deque<Text> }
 Account is patricia.Keyed { may read }
@@ -99,6 +98,15 @@ pub Folder is patricia.Keyed { may read }
 fn main() { _ = patricia.Trie<Folder>.of([]) }
 END
 done
+
+accepted "A claim of the program's own, at any record type" <<'END'
+pub fn enroll<T: patricia.Keyed>(edit trie: patricia.Trie<T>, record: T) {
+  claim trie.has(record)
+
+  _ = trie.insert(record)
+}
+fn main() {}
+END
 
 refused 'A record that skips a field' 'Account skips a field' <<'END'
 type Account { id: Int, balance: Int = 0 }
