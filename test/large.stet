@@ -30,7 +30,18 @@ fn check<T: Keyed + Copy>(records: [T], absent: T) {
   _ = root.verify_exclusion(absent, exclusion)
 }
 
+// A call that read the large record would take about as long as the trie took to build.
+fn check_small_queries_stay_quick() {
+  records = [Title { lot: 1, owner: "x".repeat(10_000_000) }, Title { lot: 2, owner: "Ada" }]
+  started = Clock.monotonic()
+  trie = Trie.of(records)
+  built = Clock.monotonic()
+  for _ in 0..200 { _ = trie.proof_for(Title { lot: 1, owner: "Mallory" }) }
+  if Clock.monotonic() - built > (built - started) * 20 { panic("a small query is slow") }
+}
+
 fn main() {
+  check_small_queries_stay_quick()
   check(List.filled_by(200_000, title), title(200_000))
   check(List.filled_by(2000, at => one_hot(2000, at)), one_hot(2000, 2000))
 }
