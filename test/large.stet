@@ -30,18 +30,35 @@ fn check<T: Keyed + Copy>(records: [T], absent: T) {
   _ = root.verify_exclusion(absent, exclusion)
 }
 
-// A call that read the large record would take about as long as the trie took to build.
-fn check_small_queries_stay_quick() {
-  records = [Title { lot: 1, owner: "x".repeat(10_000_000) }, Title { lot: 2, owner: "Ada" }]
+// Once a trie is built, no call about a small record may read a large one, wherever that is. One
+// that did would take a good part of the time that the trie took to build.
+fn check_small_queries_stay_quick(large_lots: [u64]) {
+  small = Title { lot: 0x1000, owner: "Ada" }
+  var records = large_lots.map(lot => Title { lot, owner: "x".repeat(2_000_000) })
+  records.push(small)
   started = Clock.monotonic()
-  trie = Trie.of(records)
-  built = Clock.monotonic()
-  for _ in 0..200 { _ = trie.proof_for(Title { lot: 1, owner: "Mallory" }) }
-  if Clock.monotonic() - built > (built - started) * 20 { panic("a small query is slow") }
+  var trie = Trie.of(records)
+  build_time = Clock.monotonic() - started
+
+  // The paths end at each large leaf, beside one, within an extension and at the small leaf.
+  for lot in large_lots + [0x3, 0x200, 0x1000, 1 << 60] {
+    query = Title { lot, owner: "Ada" }
+    quickest = List
+        .filled_by(10, _ => {
+          asked = Clock.monotonic()
+          _ = (trie.has(query), trie.root(), trie.proof_for(query), trie.insert(small))
+          Clock.monotonic() - asked
+        })
+        .min()
+      else panic("there were ten tries")
+
+    if quickest > build_time / 20 { panic("a small query is slow at lot {lot}") }
+  }
 }
 
 fn main() {
-  check_small_queries_stay_quick()
+  check_small_queries_stay_quick([0x1])
+  check_small_queries_stay_quick([0x1, 0x2, 0x100])
   check(List.filled_by(200_000, title), title(200_000))
   check(List.filled_by(2000, at => one_hot(2000, at)), one_hot(2000, 2000))
 }
