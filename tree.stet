@@ -11,9 +11,11 @@ pub type Tree = Box<Node>?
 pub type Shape = leaf(List<Nibble>) | extension(List<Nibble>, Box<Node>) | branch(List<Tree>)
 
 // A new node has no cached digest until `cache_digests`, so a batch of inserts hashes it only once.
-pub type Node { pub readonly shape: Shape, cached: Digest? = none }
+// A leaf caches the digest of its rest too, or each query that ended there would hash its record.
+pub type Node { pub readonly shape: Shape, cached: Digest? = none, cached_rest: Digest? = none }
   claim is_compact(@shape)
   claim if @cached is some(digest) { digest == hash_of(step_of(@shape)) }
+  claim if @cached_rest is some(digest) { @shape is :leaf(rest) and digest == hash_of(rest) }
 
 // An extension leads to a branch, so that each set of paths has just one tree.
 pub spec fn is_compact(shape: Shape) -> Bool {
@@ -204,7 +206,7 @@ fn Node.step(self) -> Step {
   claim result == step_of(@shape)
 
   match @shape {
-    :leaf(rest) => :leaf(hash(rest))
+    :leaf(rest) => :leaf(@cached_rest else hash(rest))
     :extension(run, child) => :extension(run, child.digest())
     :branch(children) => :branch(children.map(slot => slot.map(child => child.digest())))
   }
@@ -219,7 +221,7 @@ pub fn Node.cache_digests(edit self) {
 
   if @cached is not none { return }
   match edit @shape {
-    :leaf(_) => {}
+    :leaf(rest) => @cached_rest = hash(rest)
     :extension(_, child) => child.cache_digests()
     :branch(children) => for edit slot in children {
       if edit slot is some(child) { child.cache_digests() }

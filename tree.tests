@@ -55,7 +55,7 @@ test "a path that stops early or runs on isn't in the tree" {
 
 fn uncached_count(node: Node) -> Int {
   below = match node.shape {
-    :leaf(_) => 0
+    :leaf(_) => Int(node.cached_rest is none)
     :extension(_, child) => uncached_count(child)
     :branch(children) => children.sum(slot => slot.map(child => uncached_count(child)) else 0)
   }
@@ -70,7 +70,7 @@ test "every digest is cached, and an insert drops only those on its path" {
   expect uncached_count(top) == 0
 
   top = with_path(top, [10, 15, 0, 0])
-  expect uncached_count(top) == 3  // The top extension, its branch and the new leaf.
+  expect uncached_count(top) == 4  // The top extension, its branch and the new leaf's two.
   top.cache_digests()
   expect uncached_count(top) == 0
 }
