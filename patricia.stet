@@ -96,7 +96,7 @@ pub fn Trie.of(records: [T]) -> Trie<T> {
 
   var trie = Trie<T>.new()
   for record in records {
-    invariant trie.has_only_keys()
+    invariant trie.has_only_keys()  // This is why no path overlaps the next.
 
     _ = trie.add(record)
   }

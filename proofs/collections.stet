@@ -1,6 +1,7 @@
 // Two Sets, two Maps or two Deques are equal exactly when their canonical forms are.
 //
 // A Set's or a Map's keys have no repeats, so once they're sorted they say just which are there.
+// The samples' items are simple enough to need fewer steps, but these say why it holds for any.
 
 import ../canonical { Canonical }
 import ../keyed { Keyed, key }
