@@ -47,14 +47,15 @@ demo/main.stet is a longer example. Build it with `stet build demo/main.stet -o 
 | `root.verify_inclusion(record, proof)` | Returns an `Included<T>`, or fails with a `Rejection`. |
 | `root.verify_exclusion(record, proof)` | Returns an `Excluded<T>`, or fails with a `Rejection`. |
 | `root.included(verified)`, `root.excluded(verified)` | Return the record, or none if it was verified against another root. |
-| `gap_of(excluded)` | Says where the absent record's path ends or diverges, and at what. |
+| `gap_of(excluded)` | Says where the absent record's path ends or diverges, and at what. It doesn't check the root, so call `root.excluded` first. |
 | `key(record)` | Returns a record's canonical key. |
 
 A trie of a million short records takes about 2 seconds and under 300 MB to build, and a proof from it is under 3 KB as bytes.
 
 ## Before you publish a root
 - **Both sides need the same record type.** A key has no field names or type name. If you add, reorder or resize a field, or reorder a variant's cases, a present record can be shown absent from an older root. Publish the type with the root.
-- **A proof isn't zero-knowledge.** It shows the prefixes that keys share along its path, and which children each branch has. The rest of another record is only there as a hash, but whoever can guess that record can confirm the guess. If records are secret and easy to guess, give each a long random first field.
+- **Whoever may ask for proofs can learn about other records.** A proof spells out the prefixes that keys share along its path, so two records that differ only in their last field give all their other fields away. The rest of a record is only there as a hash, but a guess can be confirmed against it. So a set of short or guessable records can be listed, with about one and a half queries for each.
+- **A random first field hides records, but spoils proofs of absence.** A long one stops that listing. But an exclusion proof then only shows that the record is absent with that random value, and it may be present with another.
 
 ## Keys
 Variants, tuples and `data` records have keys with nothing to declare. Numbers are big-endian.
@@ -73,7 +74,9 @@ Variants, tuples and `data` records have keys with nothing to declare. Numbers a
 | A Decimal, an index, Duration, Moment, `time.Date`, `time.TimeOfDay` | An Int: its units, its position, microseconds, microseconds since 1970, days since 1970, milliseconds |
 | `time.Timestamp`, `uuid.Uuid` | Its seconds and nanoseconds as two Ints, and its 16 bytes |
 
-A record with private fields has to lend them, and can't skip any. One that has its own `equals` gives a canonical form instead, and it's up to you that two values are equal exactly when their forms are.
+A record with private fields has to lend them, and can't skip any. One that has its own `equals` gives a canonical form instead, and so can a distinct type over one that isn't in the table, such as a Url.
+
+It's up to you that two values are equal exactly when their forms are. If a form leaves a field out, a record verifies as included whatever that field holds. A form also has to be of another type, since one that returns its own type makes `key` recurse until it panics.
 
 ```stet
 type Account { id: Int }
@@ -101,6 +104,7 @@ The laws that mention records are in proved.stet. Except for those on panics, th
 **For any record type that can be copied,** with two records counting as one if they have the same key:
 - If any proof at all verifies a false answer against a trie's root, then that proof and the trie give a SHA-256 collision.
 - Under any root, even one that no trie has, an inclusion proof and an exclusion proof of one record can't both verify, unless the two give a collision. Nor can two different proofs of the same answer. That doesn't show that a root is a trie's, so under a made-up one a record may have no proof at all.
+- A gap says `empty_trie` only under the root of the empty set.
 - Two tries that have the same records have the same root.
 - No extension has an empty path, and no branch has fewer than two children. The verifier accepts no proof that has such a step.
 
@@ -116,13 +120,13 @@ The laws that mention records are in proved.stet. Except for those on panics, th
 - Verifying a proof always ends, and never panics.
 - No key is the start of another, so building a trie and inserting into it never panic over that. Nor do they, `has`, `root` or `proof_for` panic in any other way, short of running out of stack or memory, or of a trie having 2^56 records.
 
-**Refused by the compiler:** making, changing or decoding a verified value outside the package, reading one without a root, a key that's written by hand, and a record that skips a field, or has its own `equals` and no canonical form. test/misuse.sh tries each from a program that imports the package.
+**Refused by the compiler:** making, changing or decoding a verified value outside the package, and reading its record without a root. So are a key that's written by hand, a skipped field and a record's own `equals`, except that a type with a canonical form is keyed by that form, whatever it says. test/misuse.sh tries each from a program that imports the package.
 
 **Only tested:**
 - That the bytes of keys and the hashes are as described above, against known values and a plain model.
 - Sending roots and proofs as JSON or bytes. tests/golden/ has a proof of each kind from the first version, which still has to be read, to verify and to be written the same way.
-- The size of a trie from `Trie.of`, what a `Gap` and a `Rejection` say, and which texts are refused as roots.
-- That digests are cached after each call, which keeps proofs cheap. That a cached one is right is proved.
+- The size of a trie from `Trie.of`, what a `Rejection` and the other gaps say, and which texts are refused as roots.
+- That digests are cached after each call, so that a query's time doesn't depend on the size of the record where it ends. That a cached one is right is proved.
 - Keys from a canonical form of your own, on one example. Nothing checks that your form agrees with your `equals`.
 
 **Checked as it runs:** a call panics if it runs out of stack. A trie 60,000 nodes deep, made from 900 MB of keys that were chosen for it, fits in a native program's stack. At other types than the sample, an insert would also panic if one key were the start of another, which the key format rules out.
