@@ -29,6 +29,7 @@ accepted() {
 refused() {
   if passes; then complain "$1 was accepted."; fi
   grep -qF -- "$2" report || complain "$1 was refused, but not with: $2"
+  if stet build > report 2>&1; then complain "$1 was built."; fi
 }
 
 # ## Keys
@@ -146,6 +147,24 @@ Account is patricia.Keyed {
   fn put_key(self, edit out: List<u8>) { out.push(0) }
 }
 fn main() { _ = patricia.key(Account { id: 1 }) }
+END
+
+# ## Forms that never end
+
+another_type='canonical form has to be of another type'
+
+own_form='type Handle { text: Text }
+Handle is Equal {
+  fn equals(self, other: Self) -> Bool { @text.lower_ascii() == other.text.lower_ascii() }
+}
+Handle is patricia.Canonical {
+  fn canonical(self) -> Handle { Handle { text: @text.lower_ascii() } }
+}'
+
+refused 'A form of its own type, in a field that is none' "Handle's $another_type" <<END
+$own_form
+data Title { lot: u32, agent: Handle? }
+fn main() { _ = patricia.Trie.of([Title { lot: 17, agent: none }]) }
 END
 
 # ## Verified values
