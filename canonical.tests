@@ -159,3 +159,10 @@ test "a type with its own equality is keyed by its canonical form" (a: Handle, b
   expect hex_key(Handle { text: "Ada" }) == hex_key(Handle { text: "aDA" })
   expect keys_agree(a, b)
 }
+
+data Title { lot: u32, agent: Handle? }
+
+test "a form gives the key of the field that it's in" {
+  expect hex_key(Title { lot: 18, agent: Handle { text: "Ada" } })
+    == "00000012000000010000000000000003616461"
+}

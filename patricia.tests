@@ -169,3 +169,26 @@ test "an exclusion proof has none of its neighbor's text" {
   trie = Trie<Text>.of(["a secret"])
   expect trie.proof_for("a guess!") is :exclusion(exclusion) and exclusion.steps is [:leaf(_)]
 }
+
+data Folder { name: Text, shelf: Shelf }
+data Shelf { folders: List<Folder> }
+
+Shelf is Canonical {
+  fn canonical(self) -> List<Folder> { copy @folders }
+}
+
+test "a form that only holds its own type has a key, and its record verifies" {
+  inner = ["b", "c"].map(name => Folder { name, shelf: Shelf { folders: [] } })
+  folder = Folder { name: "a", shelf: Shelf { folders: inner } }
+  expect codec.hex(key(folder))
+    == "000000000000000161"
+      + "0000000000000002"
+      + "000000000000000162"
+      + "0000000000000000"
+      + "000000000000000163"
+      + "0000000000000000"
+
+  var trie = Trie<Folder>.new()
+  expect trie.insert(folder)
+  expect shows_included(trie.root(), folder, steps_of(trie.proof_for(folder)))
+}

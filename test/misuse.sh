@@ -167,6 +167,101 @@ data Title { lot: u32, agent: Handle? }
 fn main() { _ = patricia.Trie.of([Title { lot: 17, agent: none }]) }
 END
 
+refused 'A form of its own type, in a program that only verifies' "Handle's $another_type" <<END
+$own_form
+type Party = nobody | agents(List<Handle>)
+data Title { lot: u32, party: Party }
+fn main() {
+  root = patricia.Root<Title>.read("00".repeat(32)) else return
+  _ = root.verify_exclusion(Title { lot: 17, party: :nobody }, patricia.ExclusionProof { steps: [] })
+}
+END
+
+# There's a place here for each line for Keyed or Canonical that goes on to another type.
+for place in Handle '(u8, Handle)' '[Handle; 2]' '[Handle]' 'List<Handle>' 'Box<Handle>' \
+    'Deque<Handle>' 'Map<u8, Handle>' 'Set<Tag>' 'Map<Tag, u8>' Lent Alias; do
+  refused "A form of its own type, within $place" "$another_type" <<END
+$own_form
+type Tag = red | blue
+Tag is patricia.Canonical { fn canonical(self) -> Tag { :red } }
+
+type Lent { handle: Handle }
+Lent is patricia.Keyed { may read }
+
+data Alias { text: Text }
+Alias is patricia.Canonical { fn canonical(self) -> Handle { Handle { text: @text } } }
+
+fn main() { _ = patricia.key<($place)?>(none) }
+END
+done
+
+# Prints a program in which A's form is $1, B's is $2 and C's is $3, and which takes an A's key.
+forms() {
+  cat <<END
+data A { n: u8 }
+data B { n: u8 }
+data C { n: u8 }
+A is patricia.Canonical { fn canonical(self) -> $1 { $1 { n: @n } } }
+B is patricia.Canonical { fn canonical(self) -> $2 { $2 { n: @n } } }
+C is patricia.Canonical { fn canonical(self) -> $3 { $3 { n: @n } } }
+data End { n: u8 }
+fn main() { _ = patricia.key(A { n: 1 }) }
+END
+}
+
+# These are all the ways that three forms can follow each other. A key has to be refused just when
+# it comes back to a type, and a loop that no key reaches does no harm.
+forms End B B | accepted 'One form, beside a loop'
+forms B End C | accepted 'Two forms, beside a loop'
+forms B C End | accepted 'Three forms'
+forms A End End | refused 'A to A' "A's $another_type"
+forms B A End | refused 'A to B to A' "$another_type"
+forms B B End | refused 'A to B to B' "B's $another_type"
+forms B C A | refused 'A to B to C to A' "$another_type"
+forms B C B | refused 'A to B to C to B' "$another_type"
+forms B C C | refused 'A to B to C to C' "C's $another_type"
+
+# Prints a program that takes the key of a Handle whose form is the $1 that $2 makes.
+wrapped_form() {
+  cat <<END
+data Handle { text: Text }
+type Lower = Handle where it.text == it.text.lower_ascii()
+type Marked = distinct Handle
+data Just<T> { value: T }
+Just<T: Copy> is patricia.Canonical { fn canonical(self) -> T { copy @value } }
+
+Handle is patricia.Canonical {
+  fn canonical(self) -> $1 {
+    lower = Handle { text: @text.lower_ascii() }
+    $2
+  }
+}
+fn main() { _ = patricia.key(Handle { text: "Ada" }) }
+END
+}
+
+# Each of these has the key of the Handle that's inside, so there's nothing between the forms.
+while IFS='|' read -r form value; do
+  wrapped_form "$form" "$value" | refused "The form $form" "Handle's $another_type"
+done <<'END'
+Lower|lower
+Marked|Marked(lower)
+Box<Handle>|Box.of(lower)
+Frozen<Marked>|Frozen.of(Marked(lower))
+Just<Handle>|Just { value: lower }
+END
+
+wrapped_form 'Just<Just<Text>>' 'Just { value: Just { value: lower.text } }' \
+  | accepted 'A form that passes one generic type twice'
+
+refused 'A form that grows for ever' 'ever larger types' <<'END'
+data Just<T> { value: T }
+Just<T: Copy> is patricia.Canonical {
+  fn canonical(self) -> Just<Just<T>> { Just { value: copy self } }
+}
+fn main() { _ = patricia.key(Just<u8> { value: 1 }) }
+END
+
 # ## Verified values
 
 refused 'Sealing a value' 'error: not-yours' <<'END'
