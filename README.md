@@ -76,7 +76,11 @@ Variants, tuples and `data` records have keys with nothing to declare. Numbers a
 
 A record with private fields has to lend them, and can't skip any. One that has its own `equals` gives a canonical form instead, and so can a distinct type over one that isn't in the table, such as a Url.
 
-It's up to you that two values are equal exactly when their forms are. If a form leaves a field out, a record verifies as included whatever that field holds. A form also has to be of another type, since one that returns its own type makes `key` recurse until it panics.
+It's up to you that two values are equal exactly when their forms are. If a form leaves a field out, a record verifies as included whatever that field holds.
+
+A form has to be of another type. If it isn't, a program that takes the type's key is refused when it's built, wherever in a record the type sits. So is one in which a type's form is a second type, and so on round to the first. A refined or distinct type, a Box or a Frozen counts as what's inside.
+
+A form may hold its own type in a list, a record or any other container, as a folder's form holds a list of smaller folders. **The build doesn't check that such a form ends,** so see that it only holds smaller values. If it holds the value itself, or `canonical` takes the value's own key, the program builds, and then panics with "The recursion is too deep" when it meets one.
 
 ```stet
 type Account { id: Int }
@@ -120,14 +124,14 @@ The laws that mention records are in proved.stet. Except for those on panics, th
 - Verifying a proof always ends, and never panics.
 - No key is the start of another, so building a trie and inserting into it never panic over that. Nor do they, `has`, `root` or `proof_for` panic in any other way, short of running out of stack or memory, or of a trie having 2^56 records.
 
-**Refused by the compiler:** making, changing or decoding a verified value outside the package, and reading its record without a root. So are a key that's written by hand, a skipped field and a record's own `equals`, except that a type with a canonical form is keyed by that form, whatever it says. test/misuse.sh tries each from a program that imports the package.
+**Refused by the compiler:** making, changing or decoding a verified value outside the package, and reading its record without a root. So are a key that's written by hand, a skipped field and a record's own `equals`, except that a type with a canonical form is keyed by that form, whatever it says. So is the key of a type whose forms go round with nothing between them. test/misuse.sh tries each from a program that imports the package.
 
 **Only tested:**
 - That the bytes of keys and the hashes are as described above, against known values and a plain model.
 - Sending roots and proofs as JSON or bytes. tests/golden/ has a proof of each kind from the first version, which still has to be read, to verify and to be written the same way.
 - The size of a trie from `Trie.of`, what a `Rejection` and the other gaps say, and which texts are refused as roots.
 - That digests are cached after each call, so that a query's time doesn't depend on the size of the record where it ends. That a cached one is right is proved.
-- Keys from a canonical form of your own, on one example. Nothing checks that your form agrees with your `equals`.
+- Keys from a canonical form of your own, on a few examples. Nothing checks that your form agrees with your `equals`, or that one which holds its own type ends.
 
 **Checked as it runs:** a call panics if it runs out of stack. A trie 60,000 nodes deep, made from 900 MB of keys that were chosen for it, fits in a native program's stack. At other types than the sample, an insert would also panic if one key were the start of another, which the key format rules out.
 

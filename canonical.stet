@@ -6,7 +6,7 @@ import uuid
 import ./keyed { Keyed }
 
 // A type that has the key of another value. Two of its values must be equal exactly when their
-// canonical forms are, and Form can't be the type itself.
+// canonical forms are. keyed.stet refuses the key of a type whose forms lead back to it.
 pub trait Canonical {
   type Form
   canonical(self) -> Self.Form uses nothing

@@ -15,6 +15,11 @@ pub trait Keyed reads {
   internal spec encoding(self) -> List<u8>
 
   internal put_key(self, edit out: List<u8>) uses nothing
+
+  // Follows the type from form to form, and returns the name of the first one that comes round
+  // again. `passed` has the full names of those so far. It stops at a type that only holds others,
+  // such as a List, since only a value can say whether that ends.
+  internal repeated_form(edit _passed: Set<Text>) -> Str? uses nothing { none }
 }
 
 pub fn key<T: Keyed>(record: T) -> List<u8> {
@@ -116,12 +121,34 @@ fn put_items<T: Keyed>(items: [T], edit out: List<u8>) {
 
 // This comes before the blocks for parts, so that a record's own form is used if it has one.
 every Canonical of Keyed is Keyed {
+  const has_last_form: Bool = check_forms<Self>()
+
   spec fn encoding(self) -> List<u8> { @canonical().encoding() }
+
   fn put_key(self, edit out: List<u8>) {
     claim out == old out + @encoding()
 
+    _ = has_last_form  // Naming the constant has the build work it out.
     @canonical().put_key(edit out)
   }
+
+  fn repeated_form(edit passed: Set<Text>) -> Str? {
+    if passed.has(Self.facts.full_name) { return Self.facts.name }
+    passed.add(Self.facts.full_name)
+    Self.Form.repeated_form(edit passed)
+  }
+}
+
+// Stops the build if a key would go round from form to form for ever.
+fn check_forms<T: Keyed>() -> Bool {
+  var passed = Set<Text>()
+  if T.repeated_form(edit passed) is some(name) {
+    fail Refused {
+      message: "{name}'s canonical form has to be of another type, which doesn't lead back to it.",
+    }
+  }
+
+  true
 }
 
 // ## Types that are made of parts
@@ -192,5 +219,11 @@ every wrapper of Keyed is Keyed {
     claim out == old out + @encoding()
 
     for part in Self { self[part].put_key(edit out) }
+  }
+
+  // A wrapper has the key of its one part, so it puts nothing between two forms.
+  fn repeated_form(edit passed: Set<Text>) -> Str? {
+    for part<F> in Self { return F.repeated_form(edit passed) }
+    none
   }
 }

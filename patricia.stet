@@ -19,7 +19,7 @@ pub type Nibble = nibbles.Nibble
 pub trait Keyed = keyed.Keyed
 
 // Gives a key to a type that has its own `equals`. Two of its values must be equal exactly when
-// their canonical forms are, and a form has to be of another type.
+// their canonical forms are. A form has to be of another type, which doesn't lead back to this one.
 pub trait Canonical = canonical.Canonical
 
 // Returns a record's canonical key. Two records of one type have equal keys exactly when they're
