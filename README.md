@@ -54,8 +54,9 @@ A trie of a million short records takes about 2 seconds and under 300 MB to buil
 
 ## Before you publish a root
 - **Both sides need the same record type.** A key has no field names or type name. If you add, reorder or resize a field, or reorder a variant's cases, a present record can be shown absent from an older root. Publish the type with the root.
-- **Whoever may ask for proofs can learn about other records.** A proof spells out the prefixes that keys share along its path, so two records that differ only in their last field give all their other fields away. The rest of a record is only there as a hash, but a guess can be confirmed against it. So a set of short or guessable records can be listed, with about one and a half queries for each.
+- **Whoever may ask for proofs can learn about other records.** Keys aren't hashed before they go in the trie, and an extension in a proof shows its whole run, which is a part that keys share. So two records that differ only in their last field give all their other fields away. A leaf in a proof has only the hash of the rest of its path, but a guess can be confirmed against it. So a set of short or guessable records can be listed, with about one and a half queries for each.
 - **A random first field hides records, but spoils proofs of absence.** A long one stops that listing. But an exclusion proof then only shows that the record is absent with that random value, and it may be present with another.
+- **Two different roots show that two sets differ only if both were built honestly.** A dishonest publisher can make several roots for one set, with an extension that doesn't lead to a branch, or a leaf that matches no record. The verifier accepts both.
 
 ## Keys
 Variants, tuples and `data` records have keys with nothing to declare. Numbers are big-endian.
@@ -74,9 +75,11 @@ Variants, tuples and `data` records have keys with nothing to declare. Numbers a
 | A Decimal, an index, Duration, Moment, `time.Date`, `time.TimeOfDay` | An Int: its units, its position, microseconds, microseconds since 1970, days since 1970, milliseconds |
 | `time.Timestamp`, `uuid.Uuid` | Its seconds and nanoseconds as two Ints, and its 16 bytes |
 
-A record with private fields has to lend them, and can't skip any. One that has its own `equals` gives a canonical form instead, and so can a distinct type over one that isn't in the table, such as a Url.
+All NaNs count as one value, so a record that holds one can be inserted and found, though `==` says that it isn't equal to itself. 0.0 and -0.0 share a key.
 
-It's up to you that two values are equal exactly when their forms are. If a form leaves a field out, a record verifies as included whatever that field holds.
+A record with private fields has to lend them, and can't skip any. One that has its own `equals` gives a canonical form instead. A type with no `equals` of its own may have a form too, which is how a distinct type over one that isn't in the table, such as a Url, gets a key.
+
+Either way, you answer for the form: two values have to be equal exactly when their forms are. If a form leaves a field out, a record verifies as included whatever that field holds.
 
 A form has to be of another type. If it isn't, a program that takes the type's key is refused when it's built, wherever in a record the type sits. So is one in which a type's form is a second type, and so on round to the first. A refined or distinct type, a Box or a Frozen counts as what's inside.
 
