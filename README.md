@@ -23,7 +23,8 @@ fn main() {
     :inclusion(inclusion) => certify(root, root.verify_inclusion(title, inclusion))
     :exclusion(exclusion) => {
       absent = root.verify_exclusion(title, exclusion)
-      Console.print("It's absent: {patricia.gap_of(absent)}")
+      gap = root.gap(absent) else panic("it was checked against this root")
+      Console.print("It's absent: {gap}")
     }
   }
 }
@@ -47,7 +48,7 @@ demo/main.stet is a longer example. Build it with `stet build demo/main.stet -o 
 | `root.verify_inclusion(record, proof)` | Returns an `Included<T>`, or fails with a `Rejection`. |
 | `root.verify_exclusion(record, proof)` | Returns an `Excluded<T>`, or fails with a `Rejection`. |
 | `root.included(verified)`, `root.excluded(verified)` | Return the record, or none if it was verified against another root. |
-| `gap_of(excluded)` | Says where the absent record's path ends or diverges, and at what. It doesn't check the root, so call `root.excluded` first. |
+| `root.gap(verified)` | Says where an absent record's path ends or diverges, and at what. Returns none if it was verified against another root. |
 | `key(record)` | Returns a record's canonical key. |
 
 A trie of a million short records takes about 2 seconds and under 300 MB to build, and a proof from it is under 3 KB as bytes.
@@ -111,7 +112,7 @@ The laws that mention records are in proved.stet. Except for those on panics, th
 **For any record type that can be copied,** with two records counting as one if they have the same key:
 - If any proof at all verifies a false answer against a trie's root, then that proof and the trie give a SHA-256 collision.
 - Under any root, even one that no trie has, an inclusion proof and an exclusion proof of one record can't both verify, unless the two give a collision. Nor can two different proofs of the same answer. That doesn't show that a root is a trie's, so under a made-up one a record may have no proof at all.
-- A gap says `empty_trie` only under the root of the empty set.
+- An exclusion's gap is given by the root that it was checked against, and by no other. It says `empty_trie` only if that's the root of the empty set.
 - Two tries that have the same records have the same root.
 - No extension has an empty path, and no branch has fewer than two children. The verifier accepts no proof that has such a step.
 
@@ -127,7 +128,7 @@ The laws that mention records are in proved.stet. Except for those on panics, th
 - Verifying a proof always ends, and never panics.
 - No key is the start of another, so building a trie and inserting into it never panic over that. Nor do they, `has`, `root` or `proof_for` panic in any other way, short of running out of stack or memory, or of a trie having 2^56 records.
 
-**Refused by the compiler:** making, changing or decoding a verified value outside the package, and reading its record without a root. So are a key that's written by hand, a skipped field and a record's own `equals`, except that a type with a canonical form is keyed by that form, whatever it says. So is the key of a type whose forms go round with nothing between them. test/misuse.sh tries each from a program that imports the package.
+**Refused by the compiler:** making, changing or decoding a verified value outside the package, and reading its record or its gap without a root. So are a key that's written by hand, a skipped field and a record's own `equals`, except that a type with a canonical form is keyed by that form, whatever it says. So is the key of a type whose forms go round with nothing between them. test/misuse.sh tries each from a program that imports the package.
 
 **Only tested:**
 - That the bytes of keys and the hashes are as described above, against known values and a plain model.

@@ -199,8 +199,10 @@ pub fn Root.excluded(self, verified: Excluded<T>) -> read T? {
   if reveal verified.root == self { reveal verified.record } else { none }
 }
 
-// Returns where the absent record's path leaves the trie.
-pub fn gap_of<T: Keyed>(verified: Excluded<T>) -> Gap { reveal verified.gap }
+// Returns where the absent record's path leaves the trie, if it was verified against this root.
+pub fn Root.gap(self, verified: Excluded<T>) -> Gap? {
+  if reveal verified.root == self { reveal verified.gap } else { none }
+}
 
 internal fn path_of<T: Keyed>(record: T) -> List<Nibble> {
   claim overlap.is_path_of(result, record)

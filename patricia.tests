@@ -123,17 +123,47 @@ test "an exclusion proof doesn't outlast the record's insertion" {
   expect trie.root().verify_exclusion(3, stale) fails :wrong_hash
 }
 
-test "a verified record can only be read with the root that it was checked against" {
+test "a record or a gap can only be read with the root that it was checked against" {
   trie = Trie<u8>.of([1, 2])
   :inclusion(inclusion) = trie.proof_for(1) else panic("1 is present")
   :exclusion(exclusion) = trie.proof_for(3) else panic("3 is absent")
   present = trie.root().verify_inclusion(1, inclusion)
   absent = trie.root().verify_exclusion(3, exclusion)
   expect trie.root().included(present) == 1 and trie.root().excluded(absent) == 3
-  expect gap_of(absent) == Gap { obstacle: :empty_slot, depth: 1 }
+  expect trie.root().gap(absent) == Gap { obstacle: :empty_slot, depth: 1 }
 
   other_root = Trie<u8>.of([1]).root()
   expect other_root.included(present) is none and other_root.excluded(absent) is none
+  expect other_root.gap(absent) is none
+}
+
+data Title { lot: u32, owner: Text }
+
+fn registry() -> Trie<Title> {
+  Trie.of([Title { lot: 17, owner: "Ada" }, Title { lot: 18, owner: "Grace" }])
+}
+
+fn absence_from(trie: Trie<Title>, title: Title) -> Excluded<Title> {
+  :exclusion(exclusion) = trie.proof_for(title) else panic("the title is absent")
+  trie.root().verify_exclusion(title, exclusion)
+}
+
+test "a published root gives the gaps that were verified against it" {
+  root = Root<Title>.read("747088cf8f8d60d4dd579375901958ba6e356f1fbfca9f8c0137d1e66892a425")
+    else panic("that's a root")
+
+  expect registry().root() == root
+  expect root.gap(absence_from(registry(), Title { lot: 19, owner: "Ada" }))
+    == Gap { obstacle: :empty_slot, depth: 7 }
+  expect root.gap(absence_from(registry(), Title { lot: 17, owner: "Bob" }))
+    == Gap { obstacle: :other_leaf, depth: 8 }
+}
+
+test "an exclusion from someone's empty trie doesn't make a registry look empty" {
+  empty = Trie<Title>.new()
+  absent = absence_from(empty, Title { lot: 17, owner: "Ada" })
+  expect empty.root().gap(absent) == Gap { obstacle: :empty_trie, depth: 0 }
+  expect registry().root().gap(absent) is none
 }
 
 data Reply is Json, Bytes { root: Root<Entry>, answer: Proof }

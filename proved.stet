@@ -203,13 +203,28 @@ pub proof fn no_root_has_two_proofs_of_one_answer<T: Keyed + Copy>(
   consistency.only_one_proof_verifies(root.digest, a, b, patricia.path_of(record))
 }
 
+// Whoever verified the value chose `root`, and whoever reads the gap chose `trusted`.
 pub proof fn only_an_empty_set_is_shown_empty<T: Keyed + Copy>(
   root: Root<T>,
+  trusted: Root<T>,
   record: T,
   exclusion: ExclusionProof,
 ) {
   claim if root.verify_exclusion(record, exclusion) returns verified {
-    if patricia.gap_of(verified).obstacle is :empty_trie { root == Trie<T>.new().root() }
+    if trusted.gap(verified) is some(gap) and gap.obstacle is :empty_trie {
+      trusted == Trie<T>.new().root()
+    }
+  }
+}
+
+pub proof fn a_gap_is_read_with_just_its_own_root<T: Keyed + Copy>(
+  root: Root<T>,
+  other: Root<T>,
+  record: T,
+  exclusion: ExclusionProof,
+) {
+  claim if root.verify_exclusion(record, exclusion) returns verified {
+    (other.gap(verified) is not none) == (other == root)
   }
 }
 

@@ -32,7 +32,8 @@ fn audit(root: Root<Title>, title: Title, reply: Str) {
   match json.decode<Proof>(reply) {
     :inclusion(inclusion) => certify(root, root.verify_inclusion(title, inclusion))
     :exclusion(exclusion) => {
-      gap = patricia.gap_of(root.verify_exclusion(title, exclusion))
+      absent = root.verify_exclusion(title, exclusion)
+      gap = root.gap(absent) else panic("it was checked against this root")
       Console.print(
         "{title.owner} doesn't own lot {title.lot}: {gap.obstacle} at nibble {gap.depth}."
       )

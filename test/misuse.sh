@@ -290,6 +290,25 @@ fn forge(take absent: patricia.Excluded<u8>) -> patricia.Included<u8> { absent }
 fn main() {}
 END
 
+refused 'Calling gap_of' 'has no `gap_of`' <<'END'
+fn peek(verified: patricia.Excluded<u8>) -> patricia.Gap { patricia.gap_of(verified) }
+fn main() {}
+END
+
+while IFS='|' read -r peek reason; do
+  refused "Getting at a gap by $peek" "$reason" <<END
+fn peek(verified: patricia.Excluded<u8>) { _ = $peek }
+fn main() {}
+END
+done <<'END'
+verified.gap|error: unknown-member
+reveal verified.gap|error: private-field
+reveal verified|error: not-yours
+"{verified}"|error: not-printable
+verified == verified|error: not-comparable
+patricia.key(verified)|error: unmet-trait
+END
+
 for kind in Included Excluded; do
   refused "Reading an $kind without a root" 'error: private-field' <<END
 fn peek(verified: patricia.$kind<u8>) -> u8 { reveal verified.record }

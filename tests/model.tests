@@ -77,7 +77,7 @@ test "in every set of six keys, each absent record's gap is where its path leave
   for absent in keys.list() + [0x0002, 0x0100, 0x1001, 0xffff] {
     if records.has(absent) { continue }
     :exclusion(exclusion) = trie.proof_for(absent) else panic("it isn't in the set")
-    expect patricia.gap_of(trie.root().verify_exclusion(absent, exclusion))
+    expect trie.root().gap(trie.root().verify_exclusion(absent, exclusion))
       == plain_gap(records.map(record => Int(record).hex(4)), Int(absent).hex(4))
   }
 }

@@ -47,7 +47,7 @@ test "a known exclusion proof of each kind still verifies, and is the one that a
 
   answer = known<Proof>(gap.obstacle.name)
   :exclusion(exclusion) = answer else panic("it was an exclusion proof")
-  expect patricia.gap_of(trie.root().verify_exclusion(record, exclusion)) == gap
+  expect trie.root().gap(trie.root().verify_exclusion(record, exclusion)) == gap
   expect trie.proof_for(record) == answer
 }
 
