@@ -84,7 +84,7 @@ Either way, you answer for the form: two values have to be equal exactly when th
 
 A form has to be of another type. If it isn't, a program that takes the type's key is refused when it's built, wherever in a record the type sits. So is one in which a type's form is a second type, and so on round to the first. A refined or distinct type, a Box or a Frozen counts as what's inside.
 
-A form may hold its own type in a list, a record or any other container, as a folder's form holds a list of smaller folders. **The build doesn't check that such a form ends,** so see that it only holds smaller values. If it holds the value itself, or `canonical` takes the value's own key, the program builds, and then panics with "The recursion is too deep" when it meets one.
+A form may hold its own type in a collection, a record, a tuple or a variant, as a folder's form holds a list of smaller folders. **The build doesn't check that such a form ends,** so see that it only holds smaller values. If it holds the value itself, or `canonical` takes the value's own key, the program builds, and then panics with "The recursion is too deep" when it meets one.
 
 ```stet
 type Account { id: Int }
