@@ -20,6 +20,9 @@ pub trait Keyed reads {
   // again. `passed` has the full names of those so far. It stops at a type that only holds others,
   // such as a List, since only a value can say whether that ends.
   internal repeated_form(edit _passed: Set<Text>) -> Str? uses nothing { none }
+
+  // The full names of the fields' types, if a key is just those fields' keys in order.
+  internal field_types() -> List<Text>? uses nothing { none }
 }
 
 pub fn key<T: Keyed>(record: T) -> List<u8> {
@@ -168,6 +171,27 @@ every record of Keyed is Keyed {
     _ = is_whole  // Naming the constant has the build work it out.
     for part in Self { self[part].put_key(edit out) }
   }
+
+  fn field_types() -> List<Text>? { part_types<Self>() }
+}
+
+// A Str is named as a Text, since that's how a literal is passed, and the two have the same keys.
+pub fn part_types<R: record of Keyed>() -> List<Text> {
+  var names = List<Text>()
+  for _<F> in R {
+    name = name_in<Named<F>>()
+    names.push(if name == name_in<Named<Str>>() { name_in<Named<Text>>() } else { name })
+  }
+
+  names
+}
+
+// Only a type with a shape can be asked its full name, but that includes its arguments' names.
+data Named<T> {}
+
+fn name_in<R: record of Keyed>() -> Text {
+  (_, argument) = R.facts.full_name.cut('<')
+  argument?.strip_suffix(">") else panic("a Named's full name ends with its argument's")
 }
 
 // Stops the build if the fields that a key is made of aren't the ones that `==` compares.
@@ -224,6 +248,11 @@ every wrapper of Keyed is Keyed {
   // A wrapper has the key of its one part, so it puts nothing between two forms.
   fn repeated_form(edit passed: Set<Text>) -> Str? {
     for part<F> in Self { return F.repeated_form(edit passed) }
+    none
+  }
+
+  fn field_types() -> List<Text>? {
+    for _<F> in Self { return F.field_types() }
     none
   }
 }

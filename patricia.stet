@@ -9,6 +9,7 @@ import ./canonical
 import ./keyed
 import ./nibbles
 import ./proofs/overlap { stands_apart }
+import ./question
 import ./step
 import ./verifier
 import ./tree { Query, Tree }
@@ -31,6 +32,7 @@ pub type Step = step.Step
 pub type Gap = verifier.Gap
 pub type Obstacle = verifier.Obstacle
 pub type Rejection = verifier.Rejection
+pub type Question<T: Keyed> = question.Question<T>
 
 // The hash of a whole set. Its T keeps a record of another type from being checked against it.
 pub type Root<T: Keyed> { pub readonly digest: Digest }

@@ -262,6 +262,85 @@ Just<T: Copy> is patricia.Canonical {
 fn main() { _ = patricia.key(Just<u8> { value: 1 }) }
 END
 
+# ## Questions
+
+# Prints a program that asks for records of the type $1 by the values $2.
+asking() {
+  cat <<END
+data Title { lot: u32, owner: Text }
+type Status = vacant | leased(u32)
+type Share = u8 where it <= 100
+type LotId = distinct u32
+
+type Account { id: Int, name: Text }
+Account is patricia.Keyed { may read }
+
+data Handle { text: Text }
+Handle is patricia.Canonical { fn canonical(self) -> Text { @text.lower_ascii() } }
+
+type Alias = distinct Title
+Alias is patricia.Canonical { fn canonical(self) -> Text { @value.owner } }
+
+data Entry { title: Title }
+Entry is patricia.Canonical { fn canonical(self) -> Title { @title } }
+
+// This has the name of one of the package's types.
+data Gap { depth: u8 }
+
+fn main() { _ = patricia.Question<$1>.of($2) }
+END
+}
+
+while IFS='|' read -r record values; do
+  asking "$record" "$values" | accepted "Asking for a $record by $values"
+done <<'END'
+Title|u32(17), "Ada"
+Account|17
+(Str, u8)|"Ada".lower_ascii()
+(Status, Handle, u8)|Status.vacant, Handle { text: "Ada" }
+(Share, LotId)|Share(1), LotId(17)
+END
+
+while IFS='|' read -r record values; do
+  asking "$record" "$values" \
+    | refused "Asking for a $record by $values" 'just the types of the leading fields'
+done <<'END'
+Title|u16(17)
+Title|17
+Title|LotId(17)
+Title|"Ada"
+Title|"Ada", u32(17)
+Title|u32(17), "Ada", u8(1)
+Title|(u32(17), "Ada")
+Title|
+Account|u64(17)
+(Share, u8)|u8(1)
+(Handle, u16)|"ada"
+([u8; 2], u8)|[u8(1), 2, 3]
+(List<u16>, u8)|[u8(1)].list()
+(patricia.Gap, u8)|Gap { depth: 1 }
+Box<Title>|u16(17)
+END
+
+while IFS='|' read -r record values; do
+  asking "$record" "$values" \
+    | refused "Asking for a $record by $values" 'a record or a tuple that has no canonical form'
+done <<'END'
+Status|u32(1)
+Title?|u32(17)
+Handle|"ada"
+Frozen<Handle>|"ada"
+Alias|u32(17)
+Entry|u32(17)
+Entry|Title { lot: 17, owner: "Ada" }
+u32|u32(17)
+[u8; 2]|u8(1)
+END
+
+refused 'Making a question by hand' 'error: private-field' <<'END'
+fn main() { _ = patricia.Question<(u32, u8)> { path: [0], count: 1 } }
+END
+
 # ## Verified values
 
 refused 'Sealing a value' 'error: not-yours' <<'END'
