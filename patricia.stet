@@ -7,6 +7,7 @@ import codec
 import json { Json }
 import ./canonical
 import ./keyed
+import ./lookup
 import ./nibbles
 import ./proofs/overlap { stands_apart }
 import ./question
@@ -33,6 +34,7 @@ pub type Gap = verifier.Gap
 pub type Obstacle = verifier.Obstacle
 pub type Rejection = verifier.Rejection
 pub type Question<T: Keyed> = question.Question<T>
+pub type LookupProof = lookup.LookupProof
 
 // The hash of a whole set. Its T keeps a record of another type from being checked against it.
 pub type Root<T: Keyed> { pub readonly digest: Digest }
@@ -157,6 +159,12 @@ pub fn Trie.proof_for(self, record: T) -> Proof {
   } else {
     :exclusion(ExclusionProof { steps })
   }
+}
+
+// Returns the proof that goes beside the records that match the question. The caller supplies
+// those, since a trie doesn't keep them.
+pub fn Trie.lookup_proof(self, asked: Question<T>) -> LookupProof {
+  lookup.proof_along(@tree, asked.path)
 }
 
 // ## The verifier's side

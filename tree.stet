@@ -50,6 +50,15 @@ pub proof fn agree_on(a: Node, b: Node, path: [Nibble]) {
   claim a.holds(path) == b.holds(path)
 }
 
+// The nibbles that all of a node's paths start with.
+pub fn Node.stem(self) -> [Nibble] {
+  match @shape {
+    :leaf(rest) => rest
+    :extension(run, _) => run
+    :branch(_) => []
+  }
+}
+
 // A node, and the part of a path that's left on reaching it.
 pub data Visit { node: read Node, rest: [Nibble] }
 
@@ -202,7 +211,7 @@ fn Node.digest(self) -> Digest {
   @cached else hash(@step())
 }
 
-fn Node.step(self) -> Step {
+pub fn Node.step(self) -> Step {
   claim result == step_of(@shape)
 
   match @shape {

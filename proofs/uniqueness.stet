@@ -64,19 +64,10 @@ pub spec fn outer_path(node: Node, is_last: Bool) -> List<Nibble> {
   }
 }
 
-// The nibbles that all of a node's paths start with.
-spec fn stem(node: Node) -> List<Nibble> {
-  match node.shape {
-    :leaf(rest) => rest
-    :extension(run, _) => run
-    :branch(_) => []
-  }
-}
-
 proof fn paths_part_after_stem(node: Node) {
   spec low = outer_path(node, false)
   spec high = outer_path(node, true)
-  spec at = stem(node).size
+  spec at = node.stem().size
 
   claim node.shape is :leaf(_) or (at < low.size and at < high.size and low[at] != high[at])
 
@@ -87,14 +78,14 @@ proof fn stem_is_shared(a: Node, b: Node) {
   require hold_the_same(a, b)
 
   claim if b.shape is :leaf(_) { a.shape is :leaf(_) }
-  claim stem(b).is_prefix_of(stem(a))
+  claim b.stem().is_prefix_of(a.stem())
 
   low = outer_path(a, false)
   high = outer_path(a, true)
   agree_on(a, b, low)
   agree_on(a, b, high)
   paths_part_after_stem(a)
-  prove stem(b).is_prefix_of(low) and stem(b).is_prefix_of(high) and stem(a).is_prefix_of(low)
+  prove b.stem().is_prefix_of(low) and b.stem().is_prefix_of(high) and a.stem().is_prefix_of(low)
 }
 
 proof fn same_step(a: Node, b: Node) {
