@@ -4,8 +4,9 @@
 import bytes { Bytes }
 import json { Json }
 import ./nibbles { Nibble }
-import ./step { Step }
+import ./step { Digest, Step, hash }
 import ./tree { Tree, Visit }
+import ./verifier { link_of }
 
 // The steps go down from the root, and stop above the first node whose records all match, or at the
 // one where the question's path leaves the trie. If that's a leaf, a hash can't show that it
@@ -13,6 +14,22 @@ import ./tree { Tree, Visit }
 pub data LookupProof { steps: List<Step>, other_leaf: List<Nibble>? = none }
 
 LookupProof is Json, Bytes
+
+// Why a lookup wasn't accepted. It's apart from Rejection, which callers may match case by case.
+pub table LookupRejection | reason: Str {
+  wrong_hash              | "a step doesn't have the hash that the root or the step before it gives"
+  malformed_step          | "a step isn't a node that a trie can have"
+  too_many_steps          | "the proof shows more of the trie than the question needs"
+  record_doesnt_match     | "a record in the list doesn't match the question"
+  repeated_record         | "the list has the same record twice"
+  wrong_list              | "the proof doesn't show that the list is all of the matches and no others"
+}
+
+LookupRejection is Shown {
+  fn text(self) -> Text { @reason }
+}
+
+// ## The publisher's side
 
 pub fn proof_along(top: Tree, prefix: [Nibble]) -> LookupProof {
   some(node) = top else return LookupProof { steps: [:empty] }
@@ -26,4 +43,57 @@ pub fn proof_along(top: Tree, prefix: [Nibble]) -> LookupProof {
   }
 
   LookupProof { steps }
+}
+
+// ## The verifier's side
+
+// Fails unless the proof shows that `listed` has just the root's paths that start with the prefix.
+pub fn check(root: Digest, shown: LookupProof, prefix: [Nibble], listed: Tree)
+    fails LookupRejection {
+  if listed is some(top) and not top.stem().starts_with(prefix) { fail :record_doesnt_match }
+  stop = follow(root, shown.steps, prefix) else {
+    if shown.other_leaf is not none { fail :too_many_steps }
+    if listed is not none { fail :wrong_list }
+    return
+  }
+
+  if shown.other_leaf is some(other) {
+    if hash(Step.leaf(hash(other))) != stop.digest { fail :wrong_hash }
+    if other.starts_with(stop.rest) or listed is not none { fail :wrong_list }
+  } else {
+    some(top) = listed else fail :wrong_list
+    if top.digest_after(prefix.size - stop.rest.size) != stop.digest { fail :wrong_list }
+  }
+}
+
+// The node that a proof's steps lead to, and the part of the prefix that's left on reaching it.
+pub data Stop { digest: Digest, rest: [Nibble] }
+
+// Returns none if the prefix leaves the trie at the last step.
+fn follow(root: Digest, steps: [Step], prefix: [Nibble]) -> Stop? fails LookupRejection {
+  var stop = Stop { digest: root, rest: prefix }
+  for at, step in steps {
+    if hash(step) != stop.digest { fail :wrong_hash }
+    if not step.is_compact() or (at > 0 and step is :empty) { fail :malformed_step }
+    if is_spare(step, stop.rest) { fail :too_many_steps }
+    link = link_of(step, stop.rest) else {
+      if at + 1 < steps.size { fail :too_many_steps }
+      return none
+    }
+
+    stop = Stop { digest: link.digest, rest: stop.rest[link.size..] }
+  }
+
+  stop
+}
+
+// Whether the step may have only matches below it. A prefix that ended there would have no link,
+// and so would seem to leave the trie.
+pub fn is_spare(step: Step, rest: [Nibble]) -> Bool {
+  match step {
+    :empty => false
+    :leaf(_) => true
+    :extension(run, _) => run.starts_with(rest)
+    :branch(_) => rest.is_empty()
+  }
 }

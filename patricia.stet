@@ -1,4 +1,5 @@
-// A Merkle Patricia trie keyed by records of any type, with inclusion and exclusion proofs.
+// A Merkle Patricia trie keyed by records of any type, with proofs of inclusion, of exclusion and
+// that a lookup is complete.
 
 pub module
 
@@ -35,6 +36,7 @@ pub type Obstacle = verifier.Obstacle
 pub type Rejection = verifier.Rejection
 pub type Question<T: Keyed> = question.Question<T>
 pub type LookupProof = lookup.LookupProof
+pub type LookupRejection = lookup.LookupRejection
 
 // The hash of a whole set. Its T keeps a record of another type from being checked against it.
 pub type Root<T: Keyed> { pub readonly digest: Digest }
@@ -169,7 +171,7 @@ pub fn Trie.lookup_proof(self, asked: Question<T>) -> LookupProof {
 
 // ## The verifier's side
 
-// Only `verify_inclusion` and `verify_exclusion` make a seal, and no format can read one.
+// Only the three `verify_` calls make a seal, and no format can read one.
 pub sealed Verified
 
 // A record whose proof of inclusion, or of exclusion, has been checked against a root.
@@ -178,6 +180,10 @@ pub type Excluded<T: Keyed> = Verified<Exclusion<T>>
 
 pub type Inclusion<T: Keyed> { root: Root<T>, record: T }
 pub type Exclusion<T: Keyed> { root: Root<T>, record: T, gap: Gap }
+
+// A list that has been checked to be all of a root's records that match a question, and no others.
+pub type Found<T: Keyed> = Verified<Lookup<T>>
+pub type Lookup<T: Keyed> { root: Root<T>, asked: Question<T>, records: List<T> }
 
 // Checks that the proof shows the record to be in this root's set.
 pub fn Root.verify_inclusion(self, take record: T, inclusion: InclusionProof) -> Included<T>
@@ -198,6 +204,19 @@ pub fn Root.verify_exclusion(self, take record: T, exclusion: ExclusionProof) ->
   Verified(Exclusion { root: self, record, gap })
 }
 
+// Checks that the records are all of this root's that match the question, each once, in any order.
+pub fn Root.verify_lookup(
+  self,
+  asked: Question<T>,
+  take records: List<T>,
+  shown: LookupProof,
+) -> Found<T> fails LookupRejection {
+  listed = Trie.of(records)
+  if listed.size < records.size { fail :repeated_record }
+  lookup.check(@digest, shown, asked.path, listed.tree)
+  Verified(Lookup { root: self, asked, records })
+}
+
 // Returns the record if it was verified against this root. Anyone can build a trie that has any
 // record, so there's no way to read one without saying which root you trust.
 pub fn Root.included(self, verified: Included<T>) -> read T? {
@@ -212,6 +231,16 @@ pub fn Root.excluded(self, verified: Excluded<T>) -> read T? {
 // Returns where the absent record's path leaves the trie, if it was verified against this root.
 pub fn Root.gap(self, verified: Excluded<T>) -> Gap? {
   if reveal verified.root == self { reveal verified.gap } else { none }
+}
+
+// Returns the list if it was verified against this root and for this question. None says nothing
+// about the question, where an empty list says that no record matches it.
+pub fn Root.found(self, asked: Question<T>, verified: Found<T>) -> read List<T>? {
+  if reveal verified.root == self and reveal verified.asked == asked {
+    reveal verified.records
+  } else {
+    none
+  }
 }
 
 internal fn path_of<T: Keyed>(record: T) -> List<Nibble> {

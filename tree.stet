@@ -221,6 +221,19 @@ pub fn Node.step(self) -> Step {
   }
 }
 
+// The digest that the node would have `depth` nibbles down a larger tree, where the nodes above it
+// would spell that much of its stem.
+pub fn Node.digest_after(self, depth: Int) -> Digest {
+  require 0 <= depth <= @stem().size
+
+  match @shape {
+    :leaf(rest) => hash(Step.leaf(hash<List<Nibble>>(copy rest[depth..])))
+    :extension(run, child) if depth == run.size => child.digest()
+    :extension(run, child) => hash(Step.extension(copy run[depth..], child.digest()))
+    :branch(_) => @digest()
+  }
+}
+
 // Hashes the nodes that have changed since the last call.
 // allow(may-not-terminate): it only goes down the tree, no deeper than `with_path` has been.
 pub fn Node.cache_digests(edit self) {

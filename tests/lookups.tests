@@ -1,0 +1,134 @@
+// Lookups, as a program that imports the package makes them.
+
+import bytes
+import json
+import patricia { Canonical, Keyed, LookupProof, Question, Root, Trie }
+
+data Title { lot: u32, owner: Text }
+
+const ada = Title { lot: 17, owner: "Ada" }
+const bob = Title { lot: 17, owner: "Bob" }
+const grace = Title { lot: 18, owner: "Grace" }
+const edsger = Title { lot: 4096, owner: "Edsger" }
+
+fn registry() -> Trie<Title> { Trie.of([ada, bob, grace, edsger]) }
+fn lot(number: u32) -> Question<Title> { Question<Title>.of(number) }
+
+fn published() -> Root<Title> {
+  Root<Title>.read("3e16df39dbd5d584f0cc7e88ef052a94cb86e16c10cf0040cef8fe1e0accbfb8")
+    else panic("that's a root")
+}
+
+// Verifies a list with the trie's own proof, and expects to be given it back.
+fn confirm<T: Keyed + Copy + Equal>(trie: Trie<T>, asked: Question<T>, records: List<T>) {
+  verified = trie.root().verify_lookup(asked, records, trie.lookup_proof(asked))
+  expect trie.root().found(asked, verified) == records
+}
+
+test "a lot's holders verify in either order, by a proof that was sent as JSON or as bytes" {
+  made = registry().lookup_proof(lot(17))
+  shown = each(
+    json.try_decode<LookupProof>(json.encode(made)),
+    bytes.try_decode<LookupProof>(bytes.encode(made)),
+  ) else panic("it was just written")
+
+  holders = each([ada, bob].list(), [bob, ada].list())
+  expect published().found(lot(17), published().verify_lookup(lot(17), holders, shown)) == holders
+}
+
+test "the proof for lot 17 shows no more of any key than its lot" {
+  shown = registry().lookup_proof(lot(17))
+  expect shown.other_leaf is none
+  expect shown.steps is [:extension([0, 0, 0, 0], _), :branch(_), :extension([0, 1], _), :branch(_)]
+}
+
+test "a question may have one match, and may give every field" {
+  confirm(registry(), lot(18), [grace])
+  confirm(registry(), Question<Title>.of(u32(17), "Bob"), [bob])
+  confirm(registry(), Question<Title>.of(u32(17), "Mallory"), [])
+}
+
+test "a list that's short, or has a stranger, a repeat or another lot, is rejected" {
+  mallory = Title { lot: 17, owner: "Mallory" }
+  expect confirm(registry(), lot(17), []) fails :wrong_list
+  expect confirm(registry(), lot(17), [ada]) fails :wrong_list
+  expect confirm(registry(), lot(17), [ada, bob, mallory]) fails :wrong_list
+  expect confirm(registry(), lot(17), [ada, bob, ada]) fails :repeated_record
+  expect confirm(registry(), lot(17), [ada, bob, grace]) fails :record_doesnt_match
+}
+
+test "the empty list verifies wherever the path leaves the trie, and no other list does" {
+  expect registry().lookup_proof(lot(19)).steps.last() is some(:branch(_))
+  expect registry().lookup_proof(lot(256)).steps.last() is some(:extension(_, _))
+  expect registry().lookup_proof(lot(4097)).other_leaf is not none
+
+  (trie, number) = each(
+    (registry(), u32(19)),
+    (registry(), u32(256)),
+    (registry(), u32(4097)),
+    (Trie<Title>.new(), u32(17)),
+  )
+
+  confirm(trie, lot(number), [])
+  expect confirm(trie, lot(number), [Title { lot: number, owner: "Ada" }]) fails :wrong_list
+  expect confirm(trie, lot(number), [edsger]) fails :record_doesnt_match
+}
+
+test "a leaf that one question misses can't be passed off as missed by its own" {
+  shown = registry().lookup_proof(lot(4097))
+  expect published().verify_lookup(lot(4096), [], shown) fails :wrong_list
+}
+
+test "a list can only be read with the root and the question that it was checked for" {
+  nobody = published().verify_lookup(lot(19), [], registry().lookup_proof(lot(19)))
+  expect published().found(lot(19), nobody) is some([])
+  expect published().found(lot(17), nobody) is none
+  expect published().found(Question<Title>.of(u32(19), "Ada"), nobody) is none
+  expect Trie<Title>.new().root().found(lot(19), nobody) is none
+}
+
+data Deed { district: Text, lot: u32, owner: Text }
+
+test "a district is matched whole" {
+  deeds: List<Deed> = [
+    Deed { district: "North", lot: 1, owner: "Ada" },
+    Deed { district: "North", lot: 2, owner: "Bob" },
+    Deed { district: "Northgate", lot: 1, owner: "Cy" },
+  ]
+
+  trie = Trie.of(deeds)
+  confirm(trie, Question<Deed>.of("North"), deeds[..2])
+  confirm(trie, Question<Deed>.of("North", u32(1)), deeds[..1])
+  confirm(trie, Question<Deed>.of(each("Nor", "")), [])
+  expect confirm(trie, Question<Deed>.of("North"), deeds) fails :record_doesnt_match
+}
+
+type Handle { text: Text }
+
+Handle is Equal {
+  fn equals(self, other: Self) -> Bool { @text.lower_ascii() == other.text.lower_ascii() }
+}
+
+Handle is Canonical {
+  fn canonical(self) -> Text { @text.lower_ascii() }
+}
+
+data Licence { handle: Handle, year: u16 }
+
+fn licence(text: Str, year: u16) -> Licence { Licence { handle: Handle { text }, year } }
+
+test "a handle matches, and repeats, whatever its case" {
+  licences = [licence("Ada", 2025), licence("ada", 2026)].list()
+  asked = Question<Licence>.of(Handle { text: "ADA" })
+  confirm(Trie.of(licences), asked, licences)
+  expect confirm(Trie.of(licences), asked, licences + [licence("ADA", 2025)]) fails :repeated_record
+}
+
+data Unit {}
+
+test "a question whose key is empty matches every record" {
+  asked = Question<(Unit, u8)>.of(Unit {})
+  records = [(Unit {}, u8(1)), (Unit {}, u8(16))].list()[..each(0..=2)].list()
+  confirm(Trie.of(records), asked, records)
+  expect confirm(Trie.of([(Unit {}, u8(2))]), asked, records) fails :wrong_list
+}
