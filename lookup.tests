@@ -5,14 +5,15 @@ fn path_of(hex: Str) -> List<Nibble> {
   nibbles.split(codec.from_hex(hex.pad_end(4, '0')) else panic("not hex")).first_items(hex.size)
 }
 
-fn tree_of(hex_keys: [Str]) -> Tree {
+// An extension for a, a branch, and under its b an extension for c, a branch and two leaves.
+fn sample() -> Tree {
   var top: Tree = none
-  for hex in hex_keys { top = tree.with_path(top.take(), path_of(hex)) }
+  for key in [u16(0xabcd), 0xabc1, 0xa012] {
+    top = tree.with_path(top.take(), nibbles.split(key.be_bytes()))
+  }
+
   top
 }
-
-// An extension for a, a branch, and under its b an extension for c, a branch and two leaves.
-fn sample() -> Tree { tree_of(["abcd", "abc1", "a012"]) }
 
 fn proof_of(hex: Str) -> LookupProof { proof_along(sample(), path_of(hex)) }
 fn steps_along(hex: Str) -> List<Step> { tree.steps_along(sample(), path_of(hex)) }

@@ -1,3 +1,4 @@
+import ./lookup { LookupProof }
 import ./nibbles
 import ./tree { Tree }
 
@@ -157,4 +158,66 @@ test "under a made-up root, no gap denies a record that can be shown present" (t
   for (absent, gap) in gaps {
     expect present.all(path => leaves_room_for(gap, absent, path))
   }
+}
+
+fn tree_of(paths: [List<Nibble>]) -> Tree {
+  var top: Tree = none
+  for path in paths { top = tree.with_path(top.take(), path) }
+  top
+}
+
+fn passes_lookup(root: Digest, shown: LookupProof, prefix: [Nibble], listed: Tree) -> Bool {
+  lookup.check(root, shown, prefix, listed) catch _ { return false }
+  true
+}
+
+// The listed paths are all of one size, as the keys of one type may be. The made-up ones needn't
+// be.
+test "under a made-up root, no lookup contradicts another, or a proof of one path" (top: MadeUp) {
+  descended = descents(top)
+  root = hash(descended[0][0])
+  paths: List<List<Nibble>> = [[0, 0], [0, 1], [1, 0], [1, 1]]
+  prefixes: List<List<Nibble>> = [[], [0], [1]] + paths
+
+  var answers = Set<(List<Nibble>, Bool)>(), proofs = Set<LookupProof>()
+  for steps in descended.filter(steps => steps.size <= 4) {
+    for path in paths {
+      gap = find_gap(root, steps, path) catch _ { continue }
+      answers.add((path, gap is none))
+    }
+
+    proofs.add(LookupProof { steps })
+    above = steps[..steps.size - 1]
+    proofs.add(LookupProof { steps: above })
+    for other in prefixes { proofs.add(LookupProof { steps: above, other_leaf: other }) }
+  }
+
+  for members in 0..16 {
+    list = paths.filter(path => (members >> (2 * Int(path[0]) + Int(path[1]))) & 1 == 1)
+    listed = tree_of(list)
+    for prefix in prefixes {
+      if not proofs.any(shown => passes_lookup(root, shown, prefix, listed)) { continue }
+      for path in paths.filter(path => path.starts_with(prefix)) {
+        answers.add((path, list.has(path)))
+      }
+    }
+  }
+
+  expect paths.all(path => not (answers.has((path, true)) and answers.has((path, false))))
+}
+
+test "a lookup can't pass a node that no trie has, even under a root that was made for it" {
+  digest = hash(Step.empty)
+  one_child = List<Digest?>.filled_by(16, at => if at == 0 { digest } else { none })
+  step = each(Step.extension([], digest), :branch(one_child), :branch([digest, digest]))
+  expect lookup.check(hash(step), LookupProof { steps: [step] }, [5], none) fails :malformed_step
+
+  top = Step.extension([5], digest)
+  expect lookup.check(
+    hash(top),
+    LookupProof { steps: [top, :empty] },
+    [5, 5],
+    none,
+  ) fails :malformed_step
+  expect lookup.check(hash(top), LookupProof { steps: [top] }, [5, 5], none) fails :wrong_list
 }

@@ -132,3 +132,122 @@ test "a question whose key is empty matches every record" {
   confirm(Trie.of(records), asked, records)
   expect confirm(Trie.of([(Unit {}, u8(2))]), asked, records) fails :wrong_list
 }
+
+// ## Against a plain filter
+
+fn accepts<T: Keyed + Copy>(
+  root: Root<T>,
+  asked: Question<T>,
+  list: List<T>,
+  shown: LookupProof,
+) -> Bool {
+  _ = root.verify_lookup(asked, list, shown) catch _ { return false }
+  true
+}
+
+// With so few values, random records often share their leading fields, or are equal.
+type Small = u8 where it <= 1 or it == 16 or it == 17
+data Entry { shelf: Small, labels: List<Bool>, slot: Small }
+
+test "the records that a plain filter finds verify, and not with one more or less" (
+  entries: List<Entry>,
+  other: Entry,
+) {
+  trie = Trie.of(entries)
+  distinct = Set.of(entries).keys()
+  for like in entries.first_items(2) + [other] {
+    on_shelf = distinct.filter(entry => entry.shelf == like.shelf)
+    labeled = on_shelf.filter(entry => entry.labels == like.labels)
+    for (asked, list) in [
+      (Question<Entry>.of(like.shelf), on_shelf),
+      (Question<Entry>.of(like.shelf, like.labels), labeled),
+      (Question<Entry>.of(like.shelf, like.labels, like.slot), labeled.filter(e => e == like)),
+    ] {
+      shown = trie.lookup_proof(asked)
+      confirm(trie, asked, list.reversed())
+      expect not accepts(trie.root(), asked, list + [other], shown)
+      if not list.is_empty() { expect not accepts(trie.root(), asked, list[1..], shown) }
+    }
+  }
+}
+
+fn subset_of<T: Copy>(items: [T], members: Int) -> List<T> {
+  List.filled_by(items.size, at => at).filter(at => (members >> at) & 1 == 1).map(at => items[at])
+}
+
+test "in every set of five pairs, no proof passes a wrong list, and only one passes the right one" {
+  pairs: List<(u8, u8)> = [(0x00, 0x00), (0x00, 0x01), (0x00, 0x10), (0x01, 0x00), (0x10, 0x00)]
+  records = subset_of(pairs, each(0..32))
+  trie = Trie.of(records)
+
+  var answers = List<(Question<(u8, u8)>, List<(u8, u8)>)>()
+  for first in [u8(0x00), 0x01, 0x02, 0x10, 0x11] {
+    answers.push((Question<(u8, u8)>.of(first), records.filter(pair => pair.0 == first)))
+  }
+
+  for whole in pairs {
+    answers.push((Question<(u8, u8)>.of(whole.0, whole.1), records.filter(pair => pair == whole)))
+  }
+
+  // Each question is offered every question's proof, and every start of one.
+  var proofs = Set<LookupProof>()
+  for (asked, _) in answers {
+    shown = trie.lookup_proof(asked)
+    proofs.add(shown)
+    for count in 0..=shown.steps.size { proofs.add(LookupProof { steps: shown.steps[..count] }) }
+  }
+
+  for (asked, right) in answers {
+    for shown in proofs {
+      for members in 0..32 {
+        list = subset_of(pairs, members)
+        expect accepts(trie.root(), asked, list, shown)
+          == (list == right and shown == trie.lookup_proof(asked))
+      }
+    }
+  }
+}
+
+// ## Damaged proofs
+
+fn answer_for(number: u32) -> List<Title> {
+  [ada, bob, grace, edsger].filter(title => title.lot == number)
+}
+
+test "a proof with any one bit flipped is unreadable or rejected" {
+  number = each(u32(17), 18, 19, 256, 4097)
+  sent = bytes.encode(registry().lookup_proof(lot(number)))
+  for bit in 0..8 * sent.size {
+    var damaged = copy sent
+    damaged[bit / 8] ^= 1 << (bit % 8)
+    shown = bytes.try_decode<LookupProof>(damaged) else continue
+    expect not accepts(published(), lot(number), answer_for(number), shown)
+  }
+}
+
+test "a proof that goes on down to a match is rejected, whatever the list" {
+  title = each(ada, grace, edsger)
+  :inclusion(inclusion) = registry().proof_for(title) else panic("it's registered")
+  needed = registry().lookup_proof(lot(title.lot)).steps.size
+  for count in needed + 1..=inclusion.steps.size {
+    shown = LookupProof { steps: inclusion.steps[..count] }
+    for list in [answer_for(title.lot), []] {
+      expect published().verify_lookup(lot(title.lot), list, shown) fails :too_many_steps
+    }
+  }
+}
+
+test "a proof of no match with a step or a leaf to spare is rejected" {
+  asked = lot(each(u32(19), 256))
+  steps = registry().lookup_proof(asked).steps
+  spare = each(LookupProof { steps: steps + [steps[0]] }, LookupProof { steps, other_leaf: [1] })
+  expect published().verify_lookup(asked, [], spare) fails :too_many_steps
+}
+
+test "a leaf's hash alone doesn't show that it's no match" {
+  :exclusion(exclusion) =
+    registry().proof_for(Title { lot: 4096, owner: "Ada" }) else panic("it isn't registered")
+
+  shown = LookupProof { steps: exclusion.steps }
+  expect published().verify_lookup(lot(each(u32(4096), 4097)), [], shown) fails :too_many_steps
+}
