@@ -235,7 +235,7 @@ pub fn Root.gap(self, verified: Excluded<T>) -> Gap? {
 
 // Returns the list if it was verified against this root and for this question. None says nothing
 // about the question, where an empty list says that no record matches it.
-pub fn Root.found(self, asked: Question<T>, verified: Found<T>) -> read List<T>? {
+pub fn Root.found(self, asked: Question<T>, verified: Found<T>) -> [T]? {
   if reveal verified.root == self and reveal verified.asked == asked {
     reveal verified.records
   } else {

@@ -1,6 +1,7 @@
 // Runs a wide trie and a deep one through the package, at sizes that generated tests don't reach.
 
-import patricia { Keyed, Trie }
+import bytes
+import patricia { Keyed, Question, Trie }
 
 data Title { lot: u64, owner: Text }
 
@@ -30,6 +31,16 @@ fn check<T: Keyed + Copy>(records: [T], absent: T) {
   _ = root.verify_exclusion(absent, exclusion)
 }
 
+fn quickest_of(tries: Size, work: fn()) -> Duration {
+  times = List.filled_by(tries, _ => {
+    started = Clock.monotonic()
+    work()
+    Clock.monotonic() - started
+  })
+
+  times.min() else panic("there was a try")
+}
+
 // Once a trie is built, no call about a small record may read a large one, wherever that is. One
 // that did would take a good part of the time that the trie took to build.
 fn check_small_queries_stay_quick(large_lots: [u64]) {
@@ -43,17 +54,51 @@ fn check_small_queries_stay_quick(large_lots: [u64]) {
   // The paths end at each large leaf, beside one, within an extension and at the small leaf.
   for lot in large_lots + [0x3, 0x200, 0x1000, 1 << 60] {
     query = Title { lot, owner: "Ada" }
-    quickest = List
-        .filled_by(10, _ => {
-          asked = Clock.monotonic()
-          _ = (trie.has(query), trie.root(), trie.proof_for(query), trie.insert(small))
-          Clock.monotonic() - asked
-        })
-        .min()
-      else panic("there were ten tries")
+    quickest = quickest_of(10, () => {
+      _ = (trie.has(query), trie.root(), trie.proof_for(query), trie.insert(small))
+      _ = trie.lookup_proof(Question<Title>.of(lot))
+    })
 
     if quickest > build_time / 20 { panic("a small query is slow at lot {lot}") }
   }
+}
+
+data Plot { zone: u8, n: u32 }
+
+// A proof that read its matches would take a good part of the time that a trie of them takes.
+fn check_a_lookup_of_many() {
+  plots = List.filled_by(1_000_000, n => Plot { zone: u8(n % 10), n: u32(n) })
+  trie = Trie.of(plots)
+  asked = Question<Plot>.of(u8(3))
+  matches = plots.filter(plot => plot.zone == 3)
+  shown = trie.lookup_proof(asked)
+  if bytes.encode(shown).size >= 2000 { panic("the proof is too large") }
+
+  build_time = quickest_of(3, () => { _ = Trie.of(matches) })
+  if quickest_of(10, () => { _ = trie.lookup_proof(asked) }) > build_time / 100 {
+    panic("the proof is slow to make")
+  }
+
+  check_time = quickest_of(3, () => {
+    verified = trie.root().verify_lookup(asked, matches, shown) catch e { panic("rejected: {e}") }
+    if trie.root().found(asked, verified)?.size != 100_000 { panic("a match was lost") }
+  })
+
+  if check_time > build_time * 4 { panic("the list is slow to check") }
+
+  var short = copy matches
+  _ = short.remove(54_321)
+  _ = trie.root().verify_lookup(asked, short, shown) catch :wrong_list { return }
+  panic("a match was left out")
+}
+
+// The verifier builds a tree as deep as the matches make it.
+fn check_a_deep_lookup() {
+  records = List.filled_by(2000, at => (u8(at % 2), one_hot(2000, at)))
+  trie = Trie.of(records)
+  asked = Question<(u8, List<u8>)>.of(u8(1))
+  _ = trie.root()
+    .verify_lookup(asked, records.filter(record => record.0 == 1), trie.lookup_proof(asked))
 }
 
 fn main() {
@@ -61,4 +106,6 @@ fn main() {
   check_small_queries_stay_quick([0x1, 0x2, 0x100])
   check(List.filled_by(200_000, title), title(200_000))
   check(List.filled_by(2000, at => one_hot(2000, at)), one_hot(2000, 2000))
+  check_a_lookup_of_many()
+  check_a_deep_lookup()
 }

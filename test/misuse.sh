@@ -415,11 +415,75 @@ fn main() {}
 END
 done
 
+accepted 'A fair lookup' <<'END'
+import json { Json }
+
+data Title { lot: u32, owner: Text }
+data Reply is Json { titles: List<Title>, shown: patricia.LookupProof }
+
+fn main() {
+  titles = [Title { lot: 17, owner: "Ada" }].list()
+  trie = patricia.Trie.of(titles)
+  asked = patricia.Question<Title>.of(u32(17))
+  reply = json.decode<Reply>(json.encode(Reply { titles, shown: trie.lookup_proof(asked) }))
+  _ = trie.root().found(asked, trie.root().verify_lookup(asked, reply.titles, reply.shown))
+}
+END
+
+while IFS='|' read -r misuse reason; do
+  refused "Misusing a Found by $misuse" "$reason" <<END
+import bytes
+import json
+
+type Pair = (u8, u8)
+type Found = patricia.Found<Pair>
+
+fn misuse(
+  edit verified: Found,
+  take unchecked: patricia.Lookup<Pair>,
+  take present: patricia.Included<Pair>,
+  root: patricia.Root<Pair>,
+  asked: patricia.Question<Pair>,
+) {
+  $misuse
+}
+fn main() {}
+END
+done <<'END'
+verified = patricia.Verified(unchecked)|error: not-yours
+verified = unchecked|error: type-mismatch
+verified = present|error: type-mismatch
+_ = patricia.Lookup<Pair> { root, asked, records: [] }|error: private-field
+verified.records = []|error: unknown-member
+if root.found(asked, verified) is some(list) { list[0] = (1, 1) }|error: immutable
+_ = json.try_decode<Found>("null")|the trait `json.Json`
+_ = bytes.try_decode<Found>("")|the trait `bytes.Bytes`
+_ = json.encode(verified)|the trait `json.Json`
+_ = verified.records|error: unknown-member
+_ = reveal verified.records|error: private-field
+_ = reveal verified|error: not-yours
+_ = "{verified}"|error: not-printable
+_ = verified == verified|error: not-comparable
+_ = patricia.key(verified)|error: unmet-trait
+END
+
+refused 'Getting a Found from a host' 'error: not-yours' <<'END'
+pub port Mint { forge() -> patricia.Found<(u8, u8)> }
+fn main() {}
+END
+
 # ## Roots and tries
 
 refused 'Checking a record of another type' 'error: type-mismatch' <<'END'
 fn check(root: patricia.Root<u64>, record: Text, inclusion: patricia.InclusionProof) {
   _ = root.verify_inclusion(record, inclusion)
+}
+fn main() {}
+END
+
+refused 'Asking a question about another type' 'error: type-mismatch' <<'END'
+fn ask(trie: patricia.Trie<(u32, u8)>) {
+  _ = trie.lookup_proof(patricia.Question<(u16, u8)>.of(u16(17)))
 }
 fn main() {}
 END
