@@ -1,10 +1,11 @@
 // Proofs that have been handed out have to stay readable. The files in golden/ were written by the
-// package's first version, so if a test here fails, mend the code and never write them again.
+// first version that had their kind, so if a test here fails, mend the code and never write them
+// again.
 
 import bytes { Bytes }
 import codec
 import json { Json }
-import patricia { ExclusionProof, Gap, InclusionProof, Proof, Root, Trie }
+import patricia { ExclusionProof, Gap, InclusionProof, LookupProof, Proof, Question, Root, Trie }
 
 const golden = embed "golden/"
 
@@ -55,6 +56,19 @@ test "a known proof that was sent without its kind still verifies" {
   root = known<Root<u16>>("root")
   expect root.verify_inclusion(0xa000, known<InclusionProof>("bare_inclusion")) succeeds
   expect root.verify_exclusion(0x1000, known<ExclusionProof>("bare_exclusion")) succeeds
+}
+
+// These pairs have the same keys as the known trie's numbers, and so the same root.
+test "a known lookup proof still verifies, and is the one that a trie gives" {
+  pairs: List<(u8, u8)> = [(0xab, 0xcd), (0xab, 0xc1), (0xa0, 0x00)]
+  (name, asked, count) = each(
+    ("lookup_matches", Question<(u8, u8)>.of(u8(0xab)), 2),
+    ("lookup_other_leaf", Question<(u8, u8)>.of(u8(0xa0), u8(1)), 0),
+  )
+
+  shown = known<LookupProof>(name)
+  expect known<Root<(u8, u8)>>("root").verify_lookup(asked, pairs[..count], shown) succeeds
+  expect Trie.of(pairs).lookup_proof(asked) == shown
 }
 
 test "a nibble over 15, or a digest of the wrong size, can't be read" {
