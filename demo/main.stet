@@ -1,17 +1,20 @@
 // A land registry publishes one root for all of its titles. An auditor who has only that root asks
-// about two titles, and checks the answers.
+// about two titles and who holds two lots, and checks the answers.
 
-import json
-import patricia { Included, Proof, Root, Trie }
+import json { Json }
+import patricia { Included, LookupProof, Proof, Question, Root, Trie }
 
 data Title { lot: u32, owner: Text }
+data Holders is Json { titles: List<Title>, shown: LookupProof }
 
 fn main() {
-  registry = Trie.of([
+  store: List<Title> = [
     Title { lot: 17, owner: "Ada" },
     Title { lot: 18, owner: "Grace" },
     Title { lot: 4096, owner: "Edsger" },
-  ])
+  ]
+
+  registry = Trie.of(store)
   published = "{registry.root()}"
   Console.print("The registry's root is {published}.")
 
@@ -25,6 +28,34 @@ fn main() {
   // Mallory tries to pass Ada's proof off as her own.
   audit(root, fake, json.encode(registry.proof_for(real))) catch e {
     Console.print("Mallory's proof is rejected: {e}.")
+  }
+
+  for lot in [u32(17), 19] { audit_lot(root, lot, holders_of(registry, store, lot)) }
+
+  // The registry tries to leave Ada out.
+  audit_lot(root, 17, holders_of(registry, store[1..], 17)) catch e {
+    Console.print("A list without Ada is rejected: {e}.")
+  }
+}
+
+// The trie keeps no records, so the registry takes the matching ones from its own store.
+fn holders_of(registry: Trie<Title>, store: [Title], lot: u32) -> Text {
+  asked = Question<Title>.of(lot)
+  titles = store.filter(title => asked.matches(title))
+  json.encode(Holders { titles, shown: registry.lookup_proof(asked) })
+}
+
+fn audit_lot(root: Root<Title>, lot: u32, reply: Str) {
+  asked = Question<Title>.of(lot)
+  holders = json.decode<Holders>(reply)
+  verified = root.verify_lookup(asked, holders.titles, holders.shown)
+  titles = root.found(asked, verified) else panic("it was checked for this root and question")
+  if titles.is_empty() {
+    Console.print("Nobody holds lot {lot}.")
+  } else {
+    Console.print(
+      "Lot {lot} is held by {titles.map(title => title.owner).join(", ")}, and nobody else."
+    )
   }
 }
 

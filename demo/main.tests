@@ -9,5 +9,9 @@ test "the auditor believes the registry, and not Mallory" {
     "Ada owns lot 17.",
     "Mallory doesn't own lot 17: other_leaf at nibble 8.",
     "Mallory's proof is rejected: the proof shows that the record isn't in the set.",
+    "Lot 17 is held by Ada, and nobody else.",
+    "Nobody holds lot 19.",
+    "A list without Ada is rejected: "
+      + "the proof doesn't show that the list is all of the matches and no others.",
   ]
 }
