@@ -4,8 +4,8 @@
 import bytes { Bytes }
 import json { Json }
 import ./nibbles { Nibble }
-import ./step { Digest, Step, hash }
-import ./tree { Tree, Visit }
+import ./step { Digest, Step, hash, hash_of }
+import ./tree { Node, Tree, Visit, step_of }
 import ./verifier { link_of }
 
 // The steps go down from the root, and stop above the first node whose records all match, or at the
@@ -47,9 +47,45 @@ pub fn proof_along(top: Tree, prefix: [Nibble]) -> LookupProof {
 
 // ## The verifier's side
 
+// Where the steps take a prefix: nowhere, out of the trie, or to a node with some of it left.
+pub spec type Ending = broken | gap | stop(Digest, List<Nibble>)
+
+pub spec fn ending(expected: Digest, steps: [Step], prefix: [Nibble]) -> Ending {
+  claim if result is :stop(_, rest) {
+    rest.size <= prefix.size and rest == prefix[prefix.size - rest.size..]
+  }
+
+  step = steps.first() else return :stop(expected, prefix)
+  if hash_of(step) != expected or not step.is_well_formed() or is_spare(step, prefix) {
+    return :broken
+  }
+
+  link = link_of(step, prefix) else return if steps.size > 1 { :broken } else { :gap }
+  if steps.get(1) is some(:empty) { return :broken }
+  ending(link.digest, steps[1..], prefix[link.size..])
+}
+
+pub spec fn accepts(root: Digest, shown: LookupProof, prefix: [Nibble], listed: Tree) -> Bool {
+  match ending(root, shown.steps, prefix) {
+    :broken => false
+    :gap => shown.other_leaf is none and listed is none
+    :stop(digest, rest) => if shown.other_leaf is some(other) {
+      listed is none
+        and not rest.is_prefix_of(other)
+        and digest == hash_of(Step.leaf(hash_of(other)))
+    } else {
+      listed is some(top)
+        and prefix.is_prefix_of(top.stem())
+        and digest == hash_of(step_of(top.after(prefix.size - rest.size).shape))
+    }
+  }
+}
+
 // Fails unless the proof shows that `listed` has just the root's paths that start with the prefix.
 pub fn check(root: Digest, shown: LookupProof, prefix: [Nibble], listed: Tree)
     fails LookupRejection {
+  claim succeeds == accepts(root, shown, prefix, listed)
+
   if listed is some(top) and not top.stem().starts_with(prefix) { fail :record_doesnt_match }
   stop = follow(root, shown.steps, prefix) else {
     if shown.other_leaf is not none { fail :too_many_steps }
@@ -67,12 +103,33 @@ pub fn check(root: Digest, shown: LookupProof, prefix: [Nibble], listed: Tree)
 }
 
 // The node that a proof's steps lead to, and the part of the prefix that's left on reaching it.
-pub data Stop { digest: Digest, rest: [Nibble] }
+data Stop { digest: Digest, rest: [Nibble] }
 
 // Returns none if the prefix leaves the trie at the last step.
 fn follow(root: Digest, steps: [Step], prefix: [Nibble]) -> Stop? fails LookupRejection {
+  claim match ending(root, steps, prefix) {
+    :broken => fails
+    :gap => succeeds and result is none
+    :stop(digest, rest) =>
+      succeeds and result is some(stop) and stop.digest == digest and stop.rest == rest
+  }
+
+  claim if succeeds {
+    every step in steps { step.is_well_formed() }
+  }
+
+  claim never panics
+  claim terminates
+
   var stop = Stop { digest: root, rest: prefix }
   for at, step in steps {
+    invariant ending(root, steps, prefix)
+      == if at > 0 and steps.get(at) is some(:empty) {
+        :broken
+      } else {
+        ending(stop.digest, steps[at..], stop.rest)
+      }
+
     if hash(step) != stop.digest { fail :wrong_hash }
     if not step.is_compact() or (at > 0 and step is :empty) { fail :malformed_step }
     if is_spare(step, stop.rest) { fail :too_many_steps }

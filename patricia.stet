@@ -97,8 +97,8 @@ pub fn Trie.of(records: [T]) -> Trie<T> {
     result.holds(query.path) == any record in records { path_of(record) == query.path }
   }
 
+  claim result.size <= records.size and (result.size == records.size) == has_no_repeats(records)
   claim result.has_only_keys()
-  claim if every record in records { stands_apart(record) } { tree.paths_overlap never called }
 
   var trie = Trie<T>.new()
   for record in records {
@@ -127,8 +127,6 @@ pub fn Trie.insert(edit self, record: T) -> Bool {
 }
 
 fn Trie.add(edit self, record: T) -> Bool {
-  claim if stands_apart(record) and (old self).has_only_keys() { tree.paths_overlap never called }
-
   path = path_of(record)
   proof overlap.a_key_never_overlaps(@tree, record, path)
   if tree.has(@tree, path) { return false }
@@ -211,6 +209,10 @@ pub fn Root.verify_lookup(
   take records: List<T>,
   shown: LookupProof,
 ) -> Found<T> fails LookupRejection {
+  claim succeeds
+    == (has_no_repeats(old records)
+      and lookup.accepts(@digest, shown, asked.path, Trie.of(old records).tree))
+
   listed = Trie.of(records)
   if listed.size < records.size { fail :repeated_record }
   lookup.check(@digest, shown, asked.path, listed.tree)
@@ -247,6 +249,12 @@ internal fn path_of<T: Keyed>(record: T) -> List<Nibble> {
   claim overlap.is_path_of(result, record)
 
   nibbles.split(keyed.key(record))
+}
+
+internal spec fn has_no_repeats<T: Keyed>(records: [T]) -> Bool {
+  every j in 0..records.size {
+    every i in 0..j { path_of(records[i]) != path_of(records[j]) }
+  }
 }
 
 internal spec fn Trie.holds(self, path: [Nibble]) -> Bool { tree.holds(@tree, path) }

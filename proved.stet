@@ -4,10 +4,11 @@
 import time
 import uuid
 import ./keyed { Keyed }
-import ./patricia { ExclusionProof, InclusionProof, Root, Step, Trie }
+import ./patricia { ExclusionProof, InclusionProof, LookupProof, Question, Root, Step, Trie }
 import ./proofs/completeness
 import ./proofs/consistency
 import ./proofs/key_laws
+import ./proofs/lookup_soundness { Implied, implied }
 import ./proofs/overlap
 import ./proofs/soundness
 import ./proofs/uniqueness
@@ -272,6 +273,102 @@ pub proof fn a_seal_opens_only_with_its_root(
 
 pub proof fn a_root_is_read_back_from_its_text(root: Root<Sample>) {
   claim Root<Sample>.read("{root}") == root
+}
+
+// ## Lookups
+
+// `listed.has(record)` says whether the list has a record with that key, by what `Trie.of` claims.
+pub proof fn a_forged_lookup_takes_a_collision<T: Keyed + Copy>(
+  trie: Trie<T>,
+  asked: Question<T>,
+  records: List<T>,
+  shown: LookupProof,
+  record: T,
+) {
+  spec path = patricia.path_of(record)
+  spec listed = Trie.of(records)
+  spec said = implied(trie.root().digest, shown, asked.path, listed.tree, path)
+
+  claim if trie.root().verify_lookup(asked, records, shown) succeeds {
+    listed.has(record) == (trie.has(record) and asked.matches(record))
+      or said.suspects_against(trie.tree, path).collide()
+  }
+
+  lookup_soundness.only_matches_are_listed(trie.root().digest, shown, asked.path, listed.tree, path)
+  lookup_soundness.implied_proof_verifies(trie.root().digest, shown, asked.path, listed.tree, path)
+  soundness.verdict_is_right(trie.tree, said.steps, path)
+}
+
+// These three take any root.
+pub proof fn a_verified_list_has_only_matches_and_each_once<T: Keyed + Copy>(
+  root: Root<T>,
+  asked: Question<T>,
+  records: List<T>,
+  shown: LookupProof,
+  record: T,
+) {
+  spec path = patricia.path_of(record)
+  spec listed = Trie.of(records)
+
+  claim if root.verify_lookup(asked, records, shown) succeeds {
+    patricia.has_no_repeats(records) and (asked.matches(record) or not listed.has(record))
+  }
+
+  lookup_soundness.only_matches_are_listed(root.digest, shown, asked.path, listed.tree, path)
+}
+
+pub proof fn no_lookup_contradicts_an_inclusion_or_an_exclusion<T: Keyed + Copy>(
+  root: Root<T>,
+  asked: Question<T>,
+  records: List<T>,
+  shown: LookupProof,
+  record: T,
+  steps: List<Step>,
+) {
+  spec path = patricia.path_of(record)
+  spec listed = Trie.of(records)
+  spec said = implied(root.digest, shown, asked.path, listed.tree, path)
+  spec has_collision = said.suspects_beside(Implied { steps }).collide()
+
+  claim if root.verify_lookup(asked, records, shown) succeeds
+      and root.verify_inclusion(record, InclusionProof { steps }) succeeds {
+    listed.has(record) == asked.matches(record) or has_collision
+  }
+
+  claim if root.verify_lookup(asked, records, shown) succeeds
+      and root.verify_exclusion(record, ExclusionProof { steps }) succeeds {
+    not listed.has(record) or has_collision
+  }
+
+  lookup_soundness.only_matches_are_listed(root.digest, shown, asked.path, listed.tree, path)
+  lookup_soundness.implied_proof_verifies(root.digest, shown, asked.path, listed.tree, path)
+  consistency.only_one_proof_verifies(root.digest, said.steps, steps, path)
+}
+
+pub data Answer<T: Keyed> { asked: Question<T>, records: List<T>, shown: LookupProof }
+
+pub proof fn no_lookup_contradicts_another<T: Keyed + Copy>(
+  root: Root<T>,
+  a: Answer<T>,
+  b: Answer<T>,
+  record: T,
+) {
+  spec path = patricia.path_of(record)
+  spec in_a = Trie.of(a.records)
+  spec in_b = Trie.of(b.records)
+  spec a_says = implied(root.digest, a.shown, a.asked.path, in_a.tree, path)
+  spec b_says = implied(root.digest, b.shown, b.asked.path, in_b.tree, path)
+
+  claim if root.verify_lookup(a.asked, a.records, a.shown) succeeds
+      and root.verify_lookup(b.asked, b.records, b.shown) succeeds
+      and a.asked.matches(record)
+      and b.asked.matches(record) {
+    in_a.has(record) == in_b.has(record) or a_says.suspects_beside(b_says).collide()
+  }
+
+  lookup_soundness.implied_proof_verifies(root.digest, a.shown, a.asked.path, in_a.tree, path)
+  lookup_soundness.implied_proof_verifies(root.digest, b.shown, b.asked.path, in_b.tree, path)
+  consistency.only_one_proof_verifies(root.digest, a_says.steps, b_says.steps, path)
 }
 
 // ## Panics

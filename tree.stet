@@ -40,6 +40,9 @@ pub spec fn Node.holds(self, path: [Nibble]) -> Bool {
   }
 }
 
+// The tree of one path.
+pub spec fn lone(path: List<Nibble>) -> Tree { Box.of(Node { shape: :leaf(path) }) }
+
 pub spec fn hold_the_same(a: Node, b: Node) -> Bool {
   every query: Query { a.holds(query.path) == b.holds(query.path) }
 }
@@ -221,10 +224,22 @@ pub fn Node.step(self) -> Step {
   }
 }
 
-// The digest that the node would have `depth` nibbles down a larger tree, where the nodes above it
-// would spell that much of its stem.
+// The node as it would be `depth` nibbles down a larger tree, where the nodes above it would spell
+// that much of its stem.
+pub spec fn Node.after(self, depth: Int) -> Node {
+  if not 0 < depth <= @stem().size { return self }
+  match @shape {
+    :leaf(rest) => Node { shape: :leaf(rest[depth..]) }
+    :extension(_, child) if depth == @stem().size => child.value
+    :extension(run, child) => Node { shape: :extension(run[depth..], child) }
+    :branch(_) => self
+  }
+}
+
 pub fn Node.digest_after(self, depth: Int) -> Digest {
   require 0 <= depth <= @stem().size
+
+  claim result == hash_of(step_of(@after(depth).shape))
 
   match @shape {
     :leaf(rest) => hash(Step.leaf(hash<List<Nibble>>(copy rest[depth..])))

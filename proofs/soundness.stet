@@ -16,6 +16,12 @@ pub spec fn Suspects.collide(self) -> Bool {
   @claimed != @real and sha256_of(@claimed) == sha256_of(@real)
 }
 
+pub spec fn Suspects.or_else(self, other: Suspects) -> Suspects {
+  claim result.collide() == (@collide() or other.collide())
+
+  if @collide() { self } else { other }
+}
+
 pub spec fn suspects(top: Tree, steps: [Step], path: List<Nibble>) -> Suspects {
   if top is some(node) { return suspects_below(node, steps, path) }
   if steps.first() is some(step) { keys_of(step, Step.empty) } else { Suspects {} }
