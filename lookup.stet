@@ -31,15 +31,63 @@ LookupRejection is Shown {
 
 // ## The publisher's side
 
+// Whether a prefix goes no further than this node, and the node has no step in its proof.
+pub spec fn lands_on(node: Node, prefix: [Nibble]) -> Bool {
+  prefix.is_prefix_of(node.stem()) or node.shape is :leaf(_)
+}
+
+pub spec data Landing { node: Node, rest: List<Nibble> }
+
+// The node that a prefix lands on and what's left of it there, or none if it leaves the tree first.
+pub spec fn landing(node: Node, prefix: [Nibble]) -> Landing? {
+  claim if result is some(at) {
+    lands_on(at.node, at.rest)
+      and at.rest.size <= prefix.size
+      and at.rest == prefix[prefix.size - at.rest.size..]
+  }
+
+  if lands_on(node, prefix) { return Landing { node, rest: prefix } }
+  match node.shape {
+    :extension(run, child) if run.is_prefix_of(prefix) => landing(child, prefix[run.size..])
+    :branch(children) if children[prefix[0]] is some(child) => landing(child, prefix[1..])
+    else => none
+  }
+}
+
+pub spec fn steps_above(node: Node, prefix: [Nibble]) -> List<Step> {
+  if lands_on(node, prefix) { return [] }
+  below = match node.shape {
+    :extension(run, child) if run.is_prefix_of(prefix) => steps_above(child, prefix[run.size..])
+    :branch(children) if children[prefix[0]] is some(child) => steps_above(child, prefix[1..])
+    else => []
+  }
+
+  [step_of(node.shape)] + below
+}
+
+pub spec fn is_proof_along(shown: LookupProof, top: Tree, prefix: [Nibble]) -> Bool {
+  some(node) = top else return shown.steps == [Step.empty] and shown.other_leaf is none
+  shown.steps == steps_above(node, prefix)
+    and if landing(node, prefix) is some(at) and not at.rest.is_prefix_of(at.node.stem()) {
+      shown.other_leaf is some(other) and other == at.node.stem()
+    } else {
+      shown.other_leaf is none
+    }
+}
+
 pub fn proof_along(top: Tree, prefix: [Nibble]) -> LookupProof {
+  claim is_proof_along(result, top, prefix)
+
   some(node) = top else return LookupProof { steps: [:empty] }
   var visit = Visit { node, rest: prefix }, steps = List<Step>()
   while not visit.node.stem().starts_with(visit.rest) {
+    invariant steps + steps_above(visit.node, visit.rest) == steps_above(node, prefix)
+    invariant identical(landing(visit.node, visit.rest), landing(node, prefix))
     decreases visit.rest.size
 
     if visit.node.shape is :leaf(other) { return LookupProof { steps, other_leaf: other } }
     steps.push(visit.node.step())
-    visit = visit.next() else break
+    visit = visit.next() else return LookupProof { steps }
   }
 
   LookupProof { steps }

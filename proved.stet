@@ -8,6 +8,7 @@ import ./patricia { ExclusionProof, InclusionProof, LookupProof, Question, Root,
 import ./proofs/completeness
 import ./proofs/consistency
 import ./proofs/key_laws
+import ./proofs/lookup_completeness
 import ./proofs/lookup_soundness { Implied, implied }
 import ./proofs/overlap
 import ./proofs/soundness
@@ -276,6 +277,25 @@ pub proof fn a_root_is_read_back_from_its_text(root: Root<Sample>) {
 }
 
 // ## Lookups
+
+// The list has just the trie's paths that start with the question's, each once, in any order.
+pub proof fn the_true_list_verifies<T: Keyed + Copy>(
+  trie: Trie<T>,
+  asked: Question<T>,
+  records: List<T>,
+) {
+  claim if Trie.of(records) returns listed
+      and trie.root() returns root
+      and trie.lookup_proof(asked) returns shown
+      and patricia.has_no_repeats(records)
+      and lookup_completeness.has_just_the_matches(listed.tree, trie.tree, asked.path) {
+    not root.verify_lookup(asked, records, shown) fails
+  }
+
+  if Trie.of(records) returns listed and trie.lookup_proof(asked) returns shown {
+    lookup_completeness.own_proof_is_accepted(trie.tree, shown, asked.path, listed.tree)
+  }
+}
 
 // `listed.has(record)` says whether the list has a record with that key, by what `Trie.of` claims.
 pub proof fn a_forged_lookup_takes_a_collision<T: Keyed + Copy>(

@@ -64,7 +64,7 @@ pub spec fn outer_path(node: Node, is_last: Bool) -> List<Nibble> {
   }
 }
 
-proof fn paths_part_after_stem(node: Node) {
+pub proof fn paths_part_after_stem(node: Node) {
   spec low = outer_path(node, false)
   spec high = outer_path(node, true)
   spec at = node.stem().size
@@ -88,7 +88,7 @@ proof fn stem_is_shared(a: Node, b: Node) {
   prove b.stem().is_prefix_of(low) and b.stem().is_prefix_of(high) and a.stem().is_prefix_of(low)
 }
 
-proof fn same_step(a: Node, b: Node) {
+pub proof fn same_step(a: Node, b: Node) {
   require hold_the_same(a, b)
 
   claim step_of(a.shape) == step_of(b.shape)
