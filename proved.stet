@@ -8,6 +8,7 @@ import ./patricia { ExclusionProof, InclusionProof, LookupProof, Question, Root,
 import ./proofs/completeness
 import ./proofs/consistency
 import ./proofs/key_laws
+import ./proofs/leading_fields { only_its_own_fields_match }
 import ./proofs/lookup_completeness
 import ./proofs/lookup_soundness { Implied, implied }
 import ./proofs/overlap
@@ -278,6 +279,37 @@ pub proof fn a_root_is_read_back_from_its_text(root: Root<Sample>) {
 
 // ## Lookups
 
+// A claim can't call `Question.of`, so these three are ordinary functions.
+pub fn a_question_matches_just_an_equal_first_field(id: u64, record: Sample) -> Bool {
+  claim result == (id == record.id)
+
+  asked = Question<Sample>.of(id)
+  is_match = asked.matches(record)
+  proof only_its_own_fields_match(id, asked.path, record.id, record, patricia.path_of(record))
+  is_match
+}
+
+pub fn or_the_first_two(id: u64, name: Text, record: Sample) -> Bool {
+  claim result == (id == record.id and name == record.name)
+
+  asked = Question<Sample>.of(id, name)
+  is_match = asked.matches(record)
+  spec leading = (record.id, record.name)
+  proof only_its_own_fields_match((id, name), asked.path, leading, record, patricia.path_of(record))
+  is_match
+}
+
+pub fn or_all_of_them(a: Sample, record: Sample) -> Bool {
+  claim result == (a == record)
+
+  asked = Question<Sample>.of(
+    a.id, a.name, a.tags, a.corner, a.share, a.tenure, a.balance, a.offsets, a.is_listed, a.grade,
+  )
+  is_match = asked.matches(record)
+  proof only_its_own_fields_match(a, asked.path, record, record, patricia.path_of(record))
+  is_match
+}
+
 // The list has just the trie's paths that start with the question's, each once, in any order.
 pub proof fn the_true_list_verifies<T: Keyed + Copy>(
   trie: Trie<T>,
@@ -391,6 +423,21 @@ pub proof fn no_lookup_contradicts_another<T: Keyed + Copy>(
   consistency.only_one_proof_verifies(root.digest, a_says.steps, b_says.steps, path)
 }
 
+pub proof fn a_list_is_read_with_just_its_own_root_and_question(
+  root: Root<Sample>,
+  other_root: Root<Sample>,
+  answer: Answer<Sample>,
+  other: Question<Sample>,
+) {
+  claim if root.verify_lookup(answer.asked, answer.records, answer.shown) returns verified {
+    if other_root == root and other == answer.asked {
+      other_root.found(other, verified) is some(list) and list == answer.records
+    } else {
+      other_root.found(other, verified) is none
+    }
+  }
+}
+
 // ## Panics
 
 // `never panics` can't have a condition, so it lets `paths_overlap` off, and the next claim says
@@ -437,4 +484,21 @@ pub fn verifying_never_panics(
   } else {
     _ = root.verify_exclusion(record, ExclusionProof { steps })
   }
+}
+
+pub fn looking_up_never_panics(trie: Trie<Sample>, id: u64, name: Text) {
+  claim never panics except ["deep recursion"]
+
+  _ = trie.lookup_proof(Question<Sample>.of(id, name))
+}
+
+pub fn verifying_a_lookup_never_panics(root: Root<Sample>, answer: Answer<Sample>) {
+  claim never panics except [tree.paths_overlap, "deep recursion"]
+  claim tree.paths_overlap never called
+
+  prove every record in answer.records { overlap.stands_apart(record) } by {
+    key_laws.no_key_starts_another(record)
+  }
+
+  _ = root.verify_lookup(answer.asked, answer.records, answer.shown)
 }
