@@ -8,16 +8,6 @@ proof fn paths_start_alike(a: [Nibble], a_bytes: [u8], b: [Nibble], b_bytes: [u8
   require spell(a, a_bytes), spell(b, b_bytes)
 
   claim a.is_prefix_of(b) == a_bytes.is_prefix_of(b_bytes)
-
-  if a_bytes.is_prefix_of(b_bytes) {
-    prove every at in 0..a.size { a[at] == b[at] } by { prove a_bytes[at / 2] == b_bytes[at / 2] }
-  }
-
-  if a.is_prefix_of(b) {
-    prove every at in 0..a_bytes.size { a_bytes[at] == b_bytes[at] } by {
-      prove a[2 * at] == b[2 * at] and a[2 * at + 1] == b[2 * at + 1]
-    }
-  }
 }
 
 // `leading` is the record's first fields, and `prefix` is the path of a question of `values`.

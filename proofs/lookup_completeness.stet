@@ -7,7 +7,6 @@ import ../lookup { LookupProof, accepts, ending, is_proof_along, landing, lands_
 import ../nibbles { Nibble }
 import ../step { hash_of }
 import ../tree { Node, Query, Tree, holds, step_of }
-import ./lookup_soundness { after_holds_the_rest, paths_start_with_stem }
 import ./uniqueness { outer_path }
 
 pub spec fn has_just_the_matches(listed: Tree, top: Tree, prefix: [Nibble]) -> Bool {
@@ -110,10 +109,6 @@ proof fn list_gives_the_landing(
     holds(listed, prefix[..depth] + query.path) == below.holds(query.path)
   } by {
     path = prefix[..depth] + query.path
-    is_listed_if_it_matches(listed, top, prefix, path)
-    paths_start_with_stem(below, query.path)
-    prove prefix.is_prefix_of(path) == prefix[depth..].is_prefix_of(query.path)
-    prove path[depth..] == query.path
     if prefix.is_prefix_of(path) { matches_are_below_the_landing(node, prefix, path) }
   }
 
@@ -123,16 +118,10 @@ proof fn list_gives_the_landing(
     // Its least and greatest paths both start with the prefix, and they part where its stem ends.
     is_listed_if_it_matches(listed, top, prefix, outer_path(first, false))
     is_listed_if_it_matches(listed, top, prefix, outer_path(first, true))
-    paths_start_with_stem(first, outer_path(first, false))
     uniqueness.paths_part_after_stem(first)
-    prove prefix.is_prefix_of(first.stem())
-    prove first.stem()[..depth] == prefix[..depth]
 
     prove every query: Query {
       first.after(depth).holds(query.path) == below.holds(query.path)
-    } by {
-      after_holds_the_rest(first, depth, query.path)
-      prove holds(listed, prefix[..depth] + query.path) == below.holds(query.path)
     }
 
     uniqueness.same_step(first.after(depth), below)

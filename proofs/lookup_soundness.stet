@@ -3,8 +3,8 @@
 
 import ../lookup { LookupProof, accepts, ending }
 import ../nibbles { Nibble }
-import ../step { Digest, Step, hash_of }
-import ../tree { Node, Tree, holds }
+import ../step { Digest, Step }
+import ../tree { Tree, holds }
 import ../verifier { link_of, verdict }
 import ./completeness
 import ./consistency
@@ -43,16 +43,6 @@ pub spec fn Implied.suspects_beside(self, other: Implied) -> Suspects {
   @at_leaf.or_else(other.at_leaf).or_else(consistency.suspects(@steps, other.steps))
 }
 
-pub proof fn after_holds_the_rest(node: Node, depth: Int, rest: List<Nibble>) {
-  require 0 <= depth <= node.stem().size
-
-  claim node.after(depth).holds(rest) == node.holds(node.stem()[..depth] + rest)
-}
-
-pub proof fn paths_start_with_stem(node: Node, path: List<Nibble>) {
-  claim if node.holds(path) { node.stem().is_prefix_of(path) }
-}
-
 proof fn steps_go_the_same_way(
   root: Digest,
   steps: [Step],
@@ -68,9 +58,8 @@ proof fn steps_go_the_same_way(
   }
 
   if steps.first() is some(step) and not lookup.is_spare(step, prefix) {
-    prove link_of(step, path) == link_of(step, prefix)
+    prove link_of(step, path) == link_of(step, prefix)  // This is why spare steps are refused.
     if link_of(step, prefix) is some(link) {
-      prove (steps + more)[1..] == steps[1..] + more
       steps_go_the_same_way(link.digest, steps[1..], prefix[link.size..], more, path[link.size..])
     }
   }
@@ -86,8 +75,6 @@ pub proof fn only_matches_are_listed(
   claim if accepts(root, shown, prefix, listed) and holds(listed, path) {
     prefix.is_prefix_of(path)
   }
-
-  if listed is some(top) { paths_start_with_stem(top, path) }
 }
 
 pub proof fn implied_proof_verifies(
@@ -109,13 +96,7 @@ pub proof fn implied_proof_verifies(
       depth = prefix.size - rest.size
       below = reached(shown, listed, depth)
       route = tree.route(below, path[depth..])
-      prove digest == hash_of(tree.top_step_of(below))
-      if listed is some(top) {
-        prove top.stem()[..depth] + path[depth..] == path
-        after_holds_the_rest(top, depth, path[depth..])
-      }
-
-      prove holds(below, path[depth..]) == holds(listed, path)
+      prove holds(below, path[depth..]) == holds(listed, path)  // Another leaf has no matches.
       steps_go_the_same_way(root, shown.steps, prefix, route, path)
       completeness.route_verifies(below, path[depth..])
       soundness.verdict_is_right(below, route, path[depth..])
