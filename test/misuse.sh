@@ -96,7 +96,11 @@ pub Bag is patricia.Canonical {
 
 pub type Folder { name: Text, children: $children }
 pub Folder is patricia.Keyed { may read }
-fn main() { _ = patricia.Trie<Folder>.of([]) }
+fn main() {
+  trie = patricia.Trie<Folder>.of([])
+  asked = patricia.Question<Folder>.of("a")
+  _ = trie.root().verify_lookup(asked, [], trie.lookup_proof(asked))
+}
 END
 done
 
@@ -284,6 +288,10 @@ Alias is patricia.Canonical { fn canonical(self) -> Text { @value.owner } }
 data Entry { title: Title }
 Entry is patricia.Canonical { fn canonical(self) -> Title { @title } }
 
+type Lent { id: Int }
+Lent is patricia.Keyed { may read }
+Lent is patricia.Canonical { fn canonical(self) -> Bool { @id > 0 } }
+
 // This has the name of one of the package's types.
 data Gap { depth: u8 }
 
@@ -331,6 +339,7 @@ Title?|u32(17)
 Handle|"ada"
 Frozen<Handle>|"ada"
 Alias|u32(17)
+Lent|17
 Entry|u32(17)
 Entry|Title { lot: 17, owner: "Ada" }
 u32|u32(17)
