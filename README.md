@@ -1,5 +1,5 @@
 # patricia
-A Merkle Patricia trie over records of your own types. Publish one hash, the root, and then show anyone that a record is in your set, or that it isn't, without handing over the set.
+A Merkle Patricia trie over records of your own types. Publish one hash, the root, and then show anyone that a record is in your set, or that it isn't, without handing over the set. You can also look records up by their leading fields, and show that none was left out.
 
 Add it to your program with `stet add DIR you/patricia`, where DIR is this folder.
 
@@ -49,14 +49,55 @@ demo/main.stet is a longer example. Build it with `stet build demo/main.stet -o 
 | `root.verify_exclusion(record, proof)` | Returns an `Excluded<T>`, or fails with a `Rejection`. |
 | `root.included(verified)`, `root.excluded(verified)` | Return the record, or none if it was verified against another root. |
 | `root.gap(verified)` | Says where an absent record's path ends or diverges, and at what. Returns none if it was verified against another root. |
+| `Question<T>.of(values…)` | Asks for the records whose leading fields have these values. `question.matches(record)` tests one. |
+| `trie.lookup_proof(question)` | Returns a `LookupProof`. Send it as JSON or bytes, beside the matching records. |
+| `root.verify_lookup(question, records, proof)` | Returns a `Found<T>`, or fails with a `LookupRejection`. |
+| `root.found(question, verified)` | Returns the list in the order that it was checked, or none if it was verified against another root or for another question. |
 | `key(record)` | Returns a record's canonical key. |
 
 A trie of a million short records takes about 2 seconds and under 300 MB to build, and a proof from it is under 3 KB as bytes.
 
+## Lookups
+A proof that Ada holds lot 17 doesn't rule out a second holder. A lookup does, and it can show that a lot has no holder. A root that's already published serves for it.
+
+```stet
+import json { Json }
+import you/patricia { LookupProof, Question, Trie }
+
+data Title { lot: u32, owner: Text }
+data Holders is Json { titles: List<Title>, shown: LookupProof }
+
+fn main() {
+  store = [Title { lot: 17, owner: "Ada" }, Title { lot: 17, owner: "Bob" }, Title { lot: 18, owner: "Grace" }]
+  registry = Trie.of(store)
+  root = registry.root()
+
+  // A trie keeps no records, so the publisher takes the matching ones from its own store.
+  asked = Question<Title>.of(u32(17))
+  titles = store.filter(title => asked.matches(title))
+  reply = json.encode(Holders { titles, shown: registry.lookup_proof(asked) })
+
+  // The verifier needs only the root, its own question and the reply.
+  holders = json.decode<Holders>(reply)
+  verified = root.verify_lookup(asked, holders.titles, holders.shown)
+  found = root.found(asked, verified) else panic("it was checked for this root and question")
+  Console.print("Lot 17 has just these holders: {found.map(title => title.owner)}")
+}
+```
+
+A question gives values for the first field of a record or a tuple, or the first two, and so on, as in `Question<Title>.of(u32(17), "Bob")`. A record matches if each of those fields has the same key as its value. So a text matches whole, and never by its start.
+
+**The values need just the fields' types,** or the build is refused, since a question of another type would wrongly find nobody. So write `u32(17)`, as a bare `17` is an Int. A Str counts as a Text, but not inside a tuple or a list. A lookup in a variant, or in a type that has a canonical form, is refused too, though a field may be either. A refined or distinct type, a Box or a Frozen is asked by the fields of the record inside.
+
+The list may be empty, and in any order. One with a record that doesn't match is rejected as `record_doesnt_match`, and one with a repeat as `repeated_record`. One that leaves a match out, or adds one, is `wrong_list`.
+
+Neither a proof's size nor the time to make it grows with the number of matches, and checking a list takes about as long as building a trie of it. Among a million records, the proof for 100,000 matches is about 400 bytes, and they're checked in under a second.
+
 ## Before you publish a root
 - **Both sides need the same record type.** A key has no field names or type name. If you add, reorder or resize a field, or reorder a variant's cases, a present record can be shown absent from an older root. Publish the type with the root.
 - **Whoever may ask for proofs can learn about other records.** Keys aren't hashed before they go in the trie, and an extension in a proof shows its whole run, which is a part that keys share. So two records that differ only in their last field give all their other fields away. A leaf in a proof has only the hash of the rest of its path, but a guess can be confirmed against it. So a set of short or guessable records can be listed, with about one and a half queries for each.
-- **A random first field hides records, but spoils proofs of absence.** A long one stops that listing. But an exclusion proof then only shows that the record is absent with that random value, and it may be present with another.
+- **Whoever may ask for lookups can list the set.** They get every match without guessing its other fields, and a proof's branches and extensions show which other questions have matches. Of records that don't match, a lookup proof shows only hashes and extensions' runs, with one exception. **If nothing matches and the question's path ends at another record's leaf, the proof shows the rest of that key,** since a hash can't show that it doesn't match. That gives the whole record away, however hard it is to guess, and the proof is as long as that key.
+- **A random first field hides records, but spoils proofs of absence.** A long one stops the listing by guesses, though not by lookups. But an exclusion proof then only shows that the record is absent with that random value, and it may be present with another.
 - **Two different roots show that two sets differ only if both were built honestly.** A dishonest publisher can make several roots for one set, with an extension that doesn't lead to a branch, or a leaf that matches no record. The verifier accepts both.
 
 ## Keys
@@ -106,6 +147,8 @@ A key's path is its hex digits, or nibbles. A node's digest is the SHA-256 of th
 
 A Digest is an array of 32 bytes, and a Nibble takes one byte. `empty` is the trie with no records. A leaf has the SHA-256 of the key of the `List<Nibble>` that's left of its path. An extension has its run and its child's digest, and a branch has 16 slots. This isn't Ethereum's format.
 
+A question's path is the nibbles of its values' keys. A lookup proof's steps stop above the first node whose records all match, and the verifier works that node's digest out from the list. If nothing matches, they end at the empty trie, branch or extension that the path leaves, or else above a leaf, whose `List<Nibble>` is then in `other_leaf`.
+
 ## What's proved
 The laws that mention records are in proved.stet. Except for those on panics, they cover the calls that return.
 
@@ -113,6 +156,8 @@ The laws that mention records are in proved.stet. Except for those on panics, th
 - If any proof at all verifies a false answer against a trie's root, then that proof and the trie give a SHA-256 collision.
 - Under any root, even one that no trie has, an inclusion proof and an exclusion proof of one record can't both verify, unless the two give a collision. Nor can two different proofs of the same answer. That doesn't show that a root is a trie's, so under a made-up one a record may have no proof at all.
 - An exclusion's gap is given by the root that it was checked against, and by no other. It says `empty_trie` only if that's the root of the empty set.
+- The list of a trie's matching records, each once and in any order, verifies with that trie's lookup proof. If a list verifies against a trie's root, by any proof at all, and it leaves a match out or adds a record, then the list, the proof and the trie give a SHA-256 collision.
+- Under any root, a verified list has only records that match, and none twice. It has each matching record that's shown included, and none that's shown excluded. Two verified lists agree on each record that matches both questions. Those last two hold unless the lists and the proofs give a collision.
 - Two tries that have the same records have the same root.
 - No extension has an empty path, and no branch has fewer than two children. The verifier accepts no proof that has such a step.
 
@@ -124,19 +169,23 @@ The laws that mention records are in proved.stet. Except for those on panics, th
 - A trie has just the records that it was given, and its root doesn't depend on their order or on repeats.
 - A present record gets an inclusion proof that verifies. An absent one gets an exclusion proof that verifies, unless its path has the same SHA-256 as the leaf that it reaches.
 - A verified value gives back the record that was checked, and only with the root that it was checked against.
+- A question of the first field, the first two or all ten matches just the records whose fields equal its values. For other types and counts, the laws above take a match to be what `question.matches` says.
+- A verified lookup gives back the list that was checked, in its order, and only with its own root and question.
 - A root is read back from the text that it prints as.
-- Verifying a proof always ends, and never panics.
+- Verifying a proof of inclusion or exclusion always ends, and never panics.
+- Making a lookup proof and verifying one never panic, short of running out of stack or memory.
 - No key is the start of another, so building a trie and inserting into it never panic over that. Nor do they, `has`, `root` or `proof_for` panic in any other way, short of running out of stack or memory, or of a trie having 2^56 records.
 
-**Refused by the compiler:** making, changing or decoding a verified value outside the package, and reading its record or its gap without a root. So are a key that's written by hand, a skipped field and a record's own `equals`, except that a type with a canonical form is keyed by that form, whatever it says. So is the key of a type whose forms go round with nothing between them. test/misuse.sh tries each from a program that imports the package.
+**Refused by the compiler:** making, changing or decoding a verified value outside the package, and reading its record, its gap or its list without a root. So are a key that's written by hand, a skipped field and a record's own `equals`, except that a type with a canonical form is keyed by that form, whatever it says. So is the key of a type whose forms go round with nothing between them, and a question that doesn't have the types of a record's leading fields. test/misuse.sh tries each from a program that imports the package.
 
 **Only tested:**
 - That the bytes of keys and the hashes are as described above, against known values and a plain model.
-- Sending roots and proofs as JSON or bytes. tests/golden/ has a proof of each kind from the first version, which still has to be read, to verify and to be written the same way.
-- The size of a trie from `Trie.of`, what a `Rejection` and the other gaps say, and which texts are refused as roots.
-- That digests are cached after each call, so that a query's time doesn't depend on the size of the record where it ends. That a cached one is right is proved.
+- Sending roots and proofs as JSON or bytes. tests/golden/ has a proof of each kind from the first version that had it, which still has to be read, to verify and to be written the same way.
+- The exact size of a trie from `Trie.of`, what a `Rejection`, a `LookupRejection` and the other gaps say, and which texts are refused as roots.
+- That a lookup proof which is damaged, or has steps to spare, is rejected even with the true list. So are what a lookup proof shows of other records, its size, and the time to make it and to check it.
+- That digests are cached after each call, so that a query's time doesn't depend on the size of the record where it ends, unless a lookup proof has to show that record's key. That a cached one is right is proved.
 - Keys from a canonical form of your own, on a few examples. Nothing checks that your form agrees with your `equals`, or that one which holds its own type ends.
 
-**Checked as it runs:** a call panics if it runs out of stack. A trie 60,000 nodes deep, made from 900 MB of keys that were chosen for it, fits in a native program's stack. At other types than the sample, an insert would also panic if one key were the start of another, which the key format rules out.
+**Checked as it runs:** a call panics if it runs out of stack. A trie 60,000 nodes deep, made from 900 MB of keys that were chosen for it, fits in a native program's stack. At other types than the sample, an insert, or the check of a lookup's list, would also panic if one key were the start of another, which the key format rules out.
 
 **Assumed:** that nobody can find a SHA-256 collision, and that std's SHA-256 is right.
