@@ -1,17 +1,17 @@
 # Notes
 
 ## Open questions about the spec
-None.
+- Is it all right that a removal sometimes moves a node? The ticket on removal says that the other nodes stay where they are, and that the record's gap is the empty slot where its leaf was. If the leaf's branch has only one other child, that would leave a branch of one child, against SPEC.md and rules 2, 3 and 5: the root wouldn't be the set's, and verifiers would reject every proof through that branch. So there the rules win, and the branch is merged into its other child. None of the ticket's cases has such a branch.
 
 ## Rules that must always hold
 1. Two records have the same key exactly when they're equal, with all NaNs counting as one value.
-2. The same records give the same root, in whatever order and however often they were inserted.
+2. The same records give the same root, in whatever order and however often they were inserted, and whatever others were removed.
 3. I can always get a proof that verifies: of inclusion if the record is in the set, and of exclusion if it isn't.
 4. Nobody can convince me that an absent record is in the set, or that a present one isn't, short of finding a SHA-256 collision.
 5. No extension node has an empty path, and no branch node has fewer than two children.
 6. If I'm handed a verified value, the package checked a proof of that record, or of that question and list, against that root.
 7. Whatever root I'm given, nobody can show me one record both present and absent under it, short of finding a SHA-256 collision.
-8. No record makes an insert panic, and no proof makes the verifier panic, short of running out of stack or memory.
+8. No record makes an insert or a removal panic, and no proof makes the verifier panic, short of running out of stack or memory.
 9. A root or a proof that has been handed out is still read, and still verifies, in later versions.
 10. If my program builds, no record's key goes round from form to form for ever with nothing between them.
 11. I can read nothing out of a verified value, neither its record, its gap nor its list, except with the root that it was checked against. A lookup's list takes its question too.
@@ -20,6 +20,7 @@ None.
 14. Whatever root I'm given, a verified lookup never contradicts another, or a verified inclusion or exclusion, short of finding a SHA-256 collision.
 15. If my program builds, each of its questions has just the types of a record's or a tuple's leading fields, in order.
 16. Of records that don't match, a lookup proof shows only hashes and extensions' runs, and the rest of one key if nothing matches and the question's path ends at that key's leaf.
+17. A removal takes out that record and no other.
 
 ## Other rules
 - All NaNs count as one value, and 0.0 and -0.0 share a key.
@@ -27,7 +28,8 @@ None.
 - A type with no `equals` of its own may have a canonical form, and its author answers for that form.
 - A Box, a Frozen and a refined or distinct type put nothing between two forms, since each has the key of what's inside, so `Box<Handle>` is refused as Handle's form. A record, a tuple or an array counts as holding, so `(u8, Handle)` builds, though no such form can end.
 - The verifier accepts an extension that doesn't lead to a branch. Refusing it wouldn't stop a dishonest publisher from making two roots for one set, since a leaf that matches no record does that too. So two different roots show that two sets differ only if both were built honestly.
-- Records can't be removed from a trie. To publish a smaller set, build a new one.
+- A removal finds its record by key. It returns true and lowers the size by one, or returns false and changes nothing.
+- A removed record's gap is the empty slot where its leaf was, if that branch still has two children. If it's left with one, the branch and any extension above it are merged into that child, and the gap is at the leaf or the extension that results.
 - The verifier rejects a proof that has steps after the path's end, an empty node below the top, an extension with an empty path, or a branch that doesn't have 16 slots and at least two children, even if its hashes match the root.
 - A root is read in upper or lower case, and printed in lower case.
 - Text is keyed by its bytes, as `==` compares it, so two Unicode spellings of one name are two records.
