@@ -178,6 +178,44 @@ fn extended(run: [Nibble], take branch: Box<Node>) -> Box<Node> {
   if run.is_empty() { branch } else { boxed(:extension(copy run, branch)) }
 }
 
+// Returns what's left of a tree when one of its paths is taken out.
+// allow(deep-input): it goes no deeper than `with_path` has been.
+pub fn without_path(take tree: Tree, path: [Nibble]) -> Tree {
+  proved require holds(tree, path)
+
+  node = try take tree
+  Node { shape, .. } = take node.value
+  match take shape {
+    :leaf(_) => none
+    :extension(run, child) => prefixed(run, try without_path(child, path[run.size..]))
+    :branch(children) => {
+      var shrunk = children
+      shrunk[path[0]] = without_path(shrunk[path[0]].take(), path[1..])
+      joined(shrunk)
+    }
+  }
+}
+
+// Returns the tree that has these children. A lone child takes its branch's place, since a branch
+// of one would give the set a second root, and the verifier would reject each proof through it.
+fn joined(take children: List<Tree>) -> Tree {
+  proved require children.size == 16
+
+  if children.count(child => child is not none) >= 2 { return boxed(:branch(children)) }
+  at = try children.find_where(child => child is not none)
+  prefixed([Nibble(at)], try children[at].take())
+}
+
+// Puts a run of nibbles at the start of each of a node's paths.
+fn prefixed(run: [Nibble], take node: Box<Node>) -> Box<Node> {
+  Node { shape, cached, .. } = take node.value
+  match take shape {
+    :leaf(rest) => boxed(:leaf(run + rest))
+    :extension(rest, child) => boxed(:extension(run + rest, child))
+    :branch(children) => extended(run, Box.of(Node { shape: :branch(children), cached }))
+  }
+}
+
 fn boxed(take shape: Shape) -> Box<Node> {
   proved require is_compact(shape)
 

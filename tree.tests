@@ -1,12 +1,11 @@
 import codec
 import ./patricia { Trie }
 
+fn path_from(hex: Str) -> List<Nibble> { nibbles.split(codec.from_hex(hex) else panic("not hex")) }
+
 fn tree_of(hex_keys: [Str]) -> Tree {
   var tree: Tree = none
-  for hex in hex_keys {
-    tree = with_path(tree.take(), nibbles.split(codec.from_hex(hex) else panic("not hex")))
-  }
-
+  for hex in hex_keys { tree = with_path(tree.take(), path_from(hex)) }
   tree
 }
 
@@ -46,6 +45,32 @@ test "an extension is split at its first, a middle or its last nibble" {
   expect drawn(["abcd", "abc1", "abcf"]) == "abc-(1 <>, d <>, f <>)"
 }
 
+fn drawn_without(gone: Str, hex_keys: [Str]) -> Text {
+  tree = tree_of(hex_keys)
+  path = path_from(gone)
+  if not has(tree, path) { panic("{gone} isn't there") }
+  if without_path(tree, path) is some(top) { drawing(top) } else { "" }
+}
+
+test "a leaf is taken out and nothing moves, if its branch keeps two children" {
+  expect drawn_without("abcd", ["abcd"]) == ""
+  expect drawn_without("abcd", ["abcd", "abc1", "abcf"]) == "abc-(1 <>, f <>)"
+  expect drawn_without("abcd", ["abcd", "abc1", "abcf", "0000"]) == "(0 <000>, a bc-(1 <>, f <>))"
+}
+
+test "a branch's last child takes its place, be it a leaf, an extension or a branch" {
+  expect drawn_without("0000", ["0000", "abcd"]) == "<abcd>"
+  expect drawn_without("0000", ["0000", "abcd", "abc1"]) == "abc-(1 <>, d <>)"
+  expect drawn_without("0000", ["0000", "abcd", "a1cd"]) == "a-(1 <cd>, b <cd>)"
+}
+
+test "it takes the place of an extension above the branch too, but not of a branch" {
+  expect drawn_without("af00", ["af00", "abcd"]) == "<abcd>"
+  expect drawn_without("af00", ["af00", "abcd", "abc1"]) == "abc-(1 <>, d <>)"
+  expect drawn_without("af00", ["af00", "abcd", "ab1d"]) == "ab-(1 <d>, c <d>)"
+  expect drawn_without("af00", ["af00", "abcd", "0000"]) == "(0 <000>, a <bcd>)"
+}
+
 test "a path that stops early or runs on isn't in the tree" {
   tree = tree_of(["abcd", "abc1"])
   expect has(tree, [10, 11, 12, 13])
@@ -73,6 +98,22 @@ test "every digest is cached, and an insert drops only those on its path" {
   expect uncached_count(top) == 4  // The top extension, its branch and the new leaf's two.
   top.cache_digests()
   expect uncached_count(top) == 0
+}
+
+test "a removal drops only the digests on its path, and those of a leaf that moves" {
+  var top = tree_of(["abcd", "ab1d", "a000", "af00", "a100"]) else panic("it has five keys")
+  for (gone, dropped) in [
+    ("a100", 2),  // The top extension and its branch.
+    ("af00", 2),
+    ("a000", 1),  // Just the extension, which now leads to the lower branch.
+    ("ab1d", 2),  // The last leaf's two.
+  ] {
+    top.cache_digests()
+    path = path_from(gone)
+    if not has(top, path) { panic("{gone} isn't there") }
+    top = without_path(top, path) else panic("abcd is left")
+    expect uncached_count(top) == dropped
+  }
 }
 
 test "a trie has every digest cached after `of` and after `insert`" (
