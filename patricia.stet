@@ -135,6 +135,16 @@ fn Trie.add(edit self, record: T) -> Bool {
   true
 }
 
+// Takes out the record that has this one's key, and returns false if there's none.
+pub fn Trie.remove(edit self, record: T) -> Bool {
+  path = path_of(record)
+  if not tree.has(@tree, path) { return false }
+  @tree = tree.without_path(@tree.take(), path)
+  @size -= 1
+  @cache_digests()
+  true
+}
+
 fn Trie.cache_digests(edit self) {
   if edit @tree is some(top) { top.cache_digests() }
 }

@@ -125,3 +125,11 @@ test "a trie has every digest cached after `of` and after `insert`" (
   _ = trie.insert(more)
   expect trie.tree is some(top) and uncached_count(top) == 0
 }
+
+test "a trie has every digest cached after `remove`" (records: List<u16>) {
+  var trie = Trie.of(records)
+  for record in records {
+    _ = trie.remove(record)
+    if trie.tree is some(top) { expect uncached_count(top) == 0 }
+  }
+}

@@ -20,7 +20,7 @@ fn published() -> Root<Title> {
 }
 
 // Verifies a list with the trie's own proof, and expects to be given it back.
-fn confirm<T: Keyed + Copy + Equal>(trie: Trie<T>, asked: Question<T>, records: List<T>) {
+pub fn confirm<T: Keyed + Copy + Equal>(trie: Trie<T>, asked: Question<T>, records: List<T>) {
   verified = trie.root().verify_lookup(asked, records, trie.lookup_proof(asked))
   expect trie.root().found(asked, verified) == records
 }
@@ -103,19 +103,19 @@ test "a district is matched whole" {
   expect confirm(trie, Question<Deed>.of("North"), deeds) fails :record_doesnt_match
 }
 
-type Handle { text: Text }
+pub type Handle { text: Text }
 
 Handle is Equal {
   fn equals(self, other: Self) -> Bool { @text.lower_ascii() == other.text.lower_ascii() }
 }
 
-Handle is Canonical {
+pub Handle is Canonical {
   fn canonical(self) -> Text { @text.lower_ascii() }
 }
 
-data Licence { handle: Handle, year: u16 }
+pub data Licence { handle: Handle, year: u16 }
 
-fn licence(text: Str, year: u16) -> Licence { Licence { handle: Handle { text }, year } }
+pub fn licence(text: Str, year: u16) -> Licence { Licence { handle: Handle { text }, year } }
 
 test "a handle matches, and repeats, whatever its case" {
   licences = [licence("Ada", 2025), licence("ada", 2026)].list()
