@@ -1,8 +1,9 @@
 // Works out roots and gaps straight from README.md and NOTES.md, with no tree and none of the
 // package's hashing. The known roots only have a few shapes of trie, and this covers the others.
 
-import patricia { Gap, Trie }
+import patricia { Gap, Question, Trie }
 import sha256
+import ./lookups { confirm }
 
 fn count_of(count: Size) -> List<u8> { copy u64(count).be_bytes()[..] }
 fn case_of(position: u32) -> List<u8> { copy position.be_bytes()[..] }
@@ -79,5 +80,57 @@ test "in every set of six keys, each absent record's gap is where its path leave
     :exclusion(exclusion) = trie.proof_for(absent) else panic("it isn't in the set")
     expect trie.root().gap(trie.root().verify_exclusion(absent, exclusion))
       == plain_gap(records.map(record => Int(record).hex(4)), Int(absent).hex(4))
+  }
+}
+
+// With so few values, a removal often finds its record, and branches often shrink to one child.
+type Pair = (Small, Small)
+type Change = insert(Pair) | remove(Pair)
+
+test "after any inserts and removals, a trie has a plain Set's records, root and lookups" (
+  start: List<Pair>,
+  changes: List<Change>,
+) {
+  var trie = Trie.of(start), model = Set.of(start)
+  for change in changes + start.map(pair => Change.remove(pair)) {
+    changed = match change {
+      :insert(pair) => {
+        expect trie.insert(pair) == not model.has(pair)
+        model.add(pair)
+        pair
+      }
+      :remove(pair) => {
+        expect trie.remove(pair) == model.has(pair)
+        model.retain(other => other != pair)
+        pair
+      }
+    }
+
+    expect trie.size == model.size and model.all(pair => trie.has(pair))
+    expect trie.has(changed) == model.has(changed)
+    expect trie.root().digest[..] == plain_root(model.map(pair => [u8(pair.0), pair.1].list()))
+    confirm(trie, Question<Pair>.of(changed.0), model.keys().filter(pair => pair.0 == changed.0))
+  }
+}
+
+test "in every set of seven keys, each removal leaves the others' root, proofs and gap" {
+  keys = [u16(0x0000), 0x0001, 0x0010, 0x0111, 0x0112, 0x0113, 0x1000]
+  members = each(0..128)
+  records = List.filled_by(7, at => at).filter(at => (members >> at) & 1 == 1).map(at => keys[at])
+  for gone in keys {
+    var trie = Trie.of(records)
+    expect trie.remove(gone) == records.has(gone)
+    left = records.filter(record => record != gone)
+    expect trie.size == left.size
+    expect trie.root().digest[..] == plain_root(left.map(record => record.be_bytes().list()))
+
+    :exclusion(exclusion) = trie.proof_for(gone) else panic("it was removed")
+    expect trie.root().gap(trie.root().verify_exclusion(gone, exclusion))
+      == plain_gap(left.map(record => Int(record).hex(4)), Int(gone).hex(4))
+
+    for record in left {
+      :inclusion(inclusion) = trie.proof_for(record) else panic("it wasn't removed")
+      expect trie.root().verify_inclusion(record, inclusion) succeeds
+    }
   }
 }
