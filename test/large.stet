@@ -29,6 +29,14 @@ fn check<T: Keyed + Copy>(records: [T], absent: T) {
 
   :exclusion(exclusion) = trie.proof_for(absent) else panic("a stranger is present")
   _ = root.verify_exclusion(absent, exclusion)
+
+  for record in records.last_items(100) {
+    if not backward.remove(record) { panic("a record wasn't removed") }
+  }
+
+  if backward.root() != Trie.of(records[..records.size - 100]).root() {
+    panic("the removals left another root than the other records have")
+  }
 }
 
 fn quickest_of(tries: Size, work: fn()) -> Duration {
@@ -101,6 +109,47 @@ fn check_a_deep_lookup() {
     .verify_lookup(asked, records.filter(record => record.0 == 1), trie.lookup_proof(asked))
 }
 
+data Deed { lot: u32, owner: Text }
+
+fn check_removals_from_a_million() {
+  deeds = List.filled_by(1_000_000, lot => Deed { lot: u32(lot), owner: "Ada" })
+  sold = deeds.filter(deed => deed.lot % 16 == 0)
+  var trie = Trie.of(deeds)
+  full = trie.root()
+
+  started = Clock.monotonic()
+  for deed in sold {
+    before = trie.root()
+    if not trie.remove(deed) or trie.root() == before { panic("lot {deed.lot} wasn't removed") }
+  }
+
+  removed = Clock.monotonic()
+  if trie.size != 937_500 { panic("the size is wrong after the removals") }
+  if "{trie.root()}" != "b95c29d84e91f6b954a396d3a3455b1d0c186ee535c0e2e7a93859b10eaac508" {
+    panic("the root is wrong after the removals")
+  }
+
+  for deed in sold { _ = trie.insert(deed) }
+  if removed - started > (Clock.monotonic() - removed) * 5 { panic("a removal is slow") }
+  if trie.root() != full { panic("putting the records back gave another root") }
+}
+
+// The large leaves don't move, whether their branch stays or is lifted, so they mustn't be hashed.
+fn check_a_small_removal_stays_quick() {
+  started = Clock.monotonic()
+  var trie = Trie.of([u32(0x1), 0x2].map(lot => Deed { lot, owner: "x".repeat(2_000_000) }))
+  build_time = Clock.monotonic() - started
+
+  for lot in [u32(0x3), 0x10] {
+    small = Deed { lot, owner: "Ada" }
+    quickest = quickest_of(10, () => {
+      if not (trie.insert(small) and trie.remove(small)) { panic("lot {lot} wasn't removed") }
+    })
+
+    if quickest > build_time / 20 { panic("a small removal is slow at lot {lot}") }
+  }
+}
+
 fn main() {
   check_small_queries_stay_quick([0x1])
   check_small_queries_stay_quick([0x1, 0x2, 0x100])
@@ -108,4 +157,6 @@ fn main() {
   check(List.filled_by(2000, at => one_hot(2000, at)), one_hot(2000, 2000))
   check_a_lookup_of_many()
   check_a_deep_lookup()
+  check_removals_from_a_million()
+  check_a_small_removal_stays_quick()
 }
