@@ -137,6 +137,14 @@ fn Trie.add(edit self, record: T) -> Bool {
 
 // Takes out the record that has this one's key, and returns false if there's none.
 pub fn Trie.remove(edit self, record: T) -> Bool {
+  claim result == (old self).holds(path_of(record))
+  claim @size == old @size - if result { 1 } else { 0 }
+  claim every query: Query {
+    @holds(query.path) == (query.path != path_of(record) and (old self).holds(query.path))
+  }
+
+  claim result or identical(self, old self)
+
   path = path_of(record)
   if not tree.has(@tree, path) { return false }
   @tree = tree.without_path(@tree.take(), path)

@@ -127,6 +127,39 @@ pub fn an_insert_adds_just_its_record(edit trie: Trie<Sample>, record: Sample, o
   proof { paths_are_equal_exactly_when_records_are(other, record) }
 }
 
+pub fn a_removal_takes_out_just_its_record(edit trie: Trie<Sample>, record: Sample, other: Sample) {
+  claim trie.has(other) == (other != record and (old trie).has(other))
+
+  _ = trie.remove(record)
+  proof { paths_are_equal_exactly_when_records_are(other, record) }
+}
+
+// `rest` is any trie of the other records, however it was built.
+pub fn a_removal_leaves_the_root_of_the_rest<T: Keyed + Copy>(
+  edit trie: Trie<T>,
+  record: T,
+  rest: Trie<T>,
+) {
+  proved require every query: Query {
+    rest.holds(query.path) == (trie.holds(query.path) and query.path != patricia.path_of(record))
+  }
+
+  claim trie.root() == rest.root()
+
+  _ = trie.remove(record)
+  proof uniqueness.same_paths_same_step(trie.tree, rest.tree)
+}
+
+pub fn a_removed_record_can_be_put_back(edit trie: Trie<Sample>, record: Sample) -> Bool {
+  claim result == (old trie).has(record)
+  claim trie.root() == (old trie).root() and trie.size == old trie.size
+
+  spec before = trie.tree
+  is_back = trie.remove(record) and trie.insert(record)
+  proof uniqueness.same_paths_same_step(trie.tree, before)
+  is_back
+}
+
 pub proof fn a_present_record_has_an_inclusion_proof(trie: Trie<Sample>, record: Sample) {
   claim if trie.has(record) {
     trie.proof_for(record) is :inclusion(inclusion)
@@ -231,7 +264,8 @@ pub proof fn a_gap_is_read_with_just_its_own_root<T: Keyed + Copy>(
   }
 }
 
-// This covers tries however they were built, since `new`, `of` and `insert` claim what they hold.
+// This covers tries however they were built, since each call that makes or changes one claims what
+// it holds.
 pub proof fn the_same_paths_give_the_same_root<T: Keyed>(a: Trie<T>, b: Trie<T>) {
   require every query: Query { a.holds(query.path) == b.holds(query.path) }
 

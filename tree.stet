@@ -183,6 +183,14 @@ fn extended(run: [Nibble], take branch: Box<Node>) -> Box<Node> {
 pub fn without_path(take tree: Tree, path: [Nibble]) -> Tree {
   proved require holds(tree, path)
 
+  claim every query: Query {
+    holds(result, query.path) == (query.path != path and holds(old tree, query.path))
+  }
+
+  claim never panics except ["deep recursion"]
+  claim terminates
+  decreases path.size
+
   node = try take tree
   Node { shape, .. } = take node.value
   match take shape {
@@ -201,6 +209,11 @@ pub fn without_path(take tree: Tree, path: [Nibble]) -> Tree {
 fn joined(take children: List<Tree>) -> Tree {
   proved require children.size == 16
 
+  claim every query: Query {
+    holds(result, query.path)
+      == (query.path.size > 0 and holds((old children)[query.path[0]], query.path[1..]))
+  }
+
   if children.count(child => child is not none) >= 2 { return boxed(:branch(children)) }
   at = try children.find_where(child => child is not none)
   prefixed([Nibble(at)], try children[at].take())
@@ -208,6 +221,11 @@ fn joined(take children: List<Tree>) -> Tree {
 
 // Puts a run of nibbles at the start of each of a node's paths.
 fn prefixed(run: [Nibble], take node: Box<Node>) -> Box<Node> {
+  claim every query: Query {
+    result.holds(query.path)
+      == (run.is_prefix_of(query.path) and (old node).holds(query.path[run.size..]))
+  }
+
   Node { shape, cached, .. } = take node.value
   match take shape {
     :leaf(rest) => boxed(:leaf(run + rest))
