@@ -79,6 +79,7 @@ internal spec fn Proof.steps(self) -> List<Step> {
 
 // A set of records. It keeps their keys, and not the records themselves.
 pub type Trie<T: Keyed> { internal readonly tree: Tree, pub readonly size: Size }
+  claim @size == tree.leaf_count(@tree)
   claim every method {
     if (old self).has_only_keys() { @has_only_keys() }
   }

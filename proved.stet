@@ -498,6 +498,12 @@ pub fn an_insert_never_panics(edit trie: Trie<Sample>, record: Sample) {
   _ = trie.insert(record)
 }
 
+pub fn a_removal_never_panics(edit trie: Trie<Sample>, record: Sample) {
+  claim never panics except ["deep recursion"]
+
+  _ = trie.remove(record)
+}
+
 pub fn answering_never_panics(trie: Trie<Sample>, record: Sample) {
   claim never panics except ["deep recursion"]
 

@@ -40,6 +40,22 @@ pub spec fn Node.holds(self, path: [Nibble]) -> Bool {
   }
 }
 
+pub spec fn leaf_count(tree: Tree) -> Int {
+  claim result >= 0
+
+  if tree is some(node) { node.leaf_count() } else { 0 }
+}
+
+pub spec fn Node.leaf_count(self) -> Int {
+  claim result >= 0
+
+  match @shape {
+    :leaf(_) => 1
+    :extension(_, child) => child.leaf_count()
+    :branch(children) => children.sum(slot => leaf_count(slot))
+  }
+}
+
 // The tree of one path.
 pub spec fn lone(path: List<Nibble>) -> Tree { Box.of(Node { shape: :leaf(path) }) }
 
@@ -118,6 +134,7 @@ pub fn with_path(take tree: Tree, path: [Nibble]) -> Box<Node> {
     result.holds(query.path) == (query.path == path or holds(old tree, query.path))
   }
 
+  claim result.leaf_count() == leaf_count(old tree) + if holds(old tree, path) { 0 } else { 1 }
   claim if (old tree)?.shape is some(:branch(_)) { result.shape is :branch(_) }
   claim if not overlaps(old tree, path) { paths_overlap never called }
   claim never panics except [paths_overlap, "deep recursion"]
@@ -187,6 +204,7 @@ pub fn without_path(take tree: Tree, path: [Nibble]) -> Tree {
     holds(result, query.path) == (query.path != path and holds(old tree, query.path))
   }
 
+  claim leaf_count(result) == leaf_count(old tree) - 1
   claim never panics except ["deep recursion"]
   claim terminates
   decreases path.size
@@ -213,6 +231,8 @@ fn joined(take children: List<Tree>) -> Tree {
     holds(result, query.path)
       == (query.path.size > 0 and holds((old children)[query.path[0]], query.path[1..]))
   }
+
+  claim leaf_count(result) == (old children).sum(slot => leaf_count(slot))
 
   if children.count(child => child is not none) >= 2 { return boxed(:branch(children)) }
   at = try children.find_where(child => child is not none)
@@ -310,6 +330,7 @@ pub fn Node.digest_after(self, depth: Int) -> Digest {
 pub fn Node.cache_digests(edit self) {
   claim @cached is not none
   claim hold_the_same(self, old self)
+  claim @leaf_count() == (old self).leaf_count()
   claim (@shape is :branch(_)) == (old @shape is :branch(_))
 
   if @cached is not none { return }
