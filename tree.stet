@@ -195,16 +195,14 @@ fn extended(run: [Nibble], take branch: Box<Node>) -> Box<Node> {
   if run.is_empty() { branch } else { boxed(:extension(copy run, branch)) }
 }
 
-// Returns what's left of a tree when one of its paths is taken out.
+// Returns a tree that has every path but `path`.
 // allow(deep-input): it goes no deeper than `with_path` has been.
 pub fn without_path(take tree: Tree, path: [Nibble]) -> Tree {
-  proved require holds(tree, path)
-
   claim every query: Query {
     holds(result, query.path) == (query.path != path and holds(old tree, query.path))
   }
 
-  claim leaf_count(result) == leaf_count(old tree) - 1
+  claim leaf_count(result) == leaf_count(old tree) - if holds(old tree, path) { 1 } else { 0 }
   claim never panics except ["deep recursion"]
   claim terminates
   decreases path.size
@@ -212,11 +210,23 @@ pub fn without_path(take tree: Tree, path: [Nibble]) -> Tree {
   node = try take tree
   Node { shape, .. } = take node.value
   match take shape {
-    :leaf(_) => none
-    :extension(run, child) => prefixed(run, try without_path(child, path[run.size..]))
+    :leaf(rest) => if rest == path { none } else { boxed(:leaf(rest)) }
+    :extension(run, child) => {
+      rest = path.strip_prefix(run) else return boxed(:extension(run, child))
+      prove every query: Query {
+        (query.path == path) == (run.is_prefix_of(query.path) and query.path[run.size..] == rest)
+      }
+
+      prefixed(run, try without_path(child, rest))
+    }
     :branch(children) => {
+      nibble = path.first() else return boxed(:branch(children))
+      prove every query: Query {
+        (query.path == path) == (query.path.first() == nibble and query.path[1..] == path[1..])
+      }
+
       var shrunk = children
-      shrunk[path[0]] = without_path(shrunk[path[0]].take(), path[1..])
+      shrunk[nibble] = without_path(shrunk[nibble].take(), path[1..])
       joined(shrunk)
     }
   }

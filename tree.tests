@@ -46,10 +46,7 @@ test "an extension is split at its first, a middle or its last nibble" {
 }
 
 fn drawn_without(gone: Str, hex_keys: [Str]) -> Text {
-  tree = tree_of(hex_keys)
-  path = path_from(gone)
-  if not has(tree, path) { panic("{gone} isn't there") }
-  if without_path(tree, path) is some(top) { drawing(top) } else { "" }
+  if without_path(tree_of(hex_keys), path_from(gone)) is some(top) { drawing(top) } else { "" }
 }
 
 test "a leaf is taken out and nothing moves, if its branch keeps two children" {
@@ -69,6 +66,11 @@ test "it takes the place of an extension above the branch too, but not of a bran
   expect drawn_without("af00", ["af00", "abcd", "abc1"]) == "abc-(1 <>, d <>)"
   expect drawn_without("af00", ["af00", "abcd", "ab1d"]) == "ab-(1 <d>, c <d>)"
   expect drawn_without("af00", ["af00", "abcd", "0000"]) == "(0 <000>, a <bcd>)"
+}
+
+test "taking out a path that isn't there leaves the tree as it was" {
+  gone = each("", "ab", "abcd00", "abce", "ab00", "af00")
+  expect drawn_without(gone, ["abcd", "ab1d"]) == "ab-(1 <d>, c <d>)"
 }
 
 test "a path that stops early or runs on isn't in the tree" {
@@ -109,9 +111,7 @@ test "a removal drops only the digests on its path, and those of a leaf that mov
     ("ab1d", 2),  // The last leaf's two.
   ] {
     top.cache_digests()
-    path = path_from(gone)
-    if not has(top, path) { panic("{gone} isn't there") }
-    top = without_path(top, path) else panic("abcd is left")
+    top = without_path(top, path_from(gone)) else panic("abcd is left")
     expect uncached_count(top) == dropped
   }
 }

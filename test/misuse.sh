@@ -62,6 +62,7 @@ fn main() {
   }
 
   var trie = patricia.Trie.of([member])
+  _ = trie.remove(member)
   _ = trie.insert(member)
   sent = json.encode(Reply { root: trie.root(), answer: trie.proof_for(member) })
   reply = json.decode<Reply>(sent)
