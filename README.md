@@ -42,6 +42,7 @@ demo/main.stet is a longer example. Build it with `stet build demo/main.stet -o 
 |-|-|
 | `Trie<T>.new()`, `Trie.of(records)` | Makes a set. `of` is several times faster than inserting each record. |
 | `trie.insert(record)` | Adds a record, and returns false if it was already there. |
+| `trie.remove(record)` | Takes out the record that has the same key, and returns false if there's none. |
 | `trie.has(record)`, `trie.size` | Look at the set. |
 | `trie.root()` | Returns a `Root<T>`, which prints as 64 hex digits. `Root<T>.read(text)` reads one. |
 | `trie.proof_for(record)` | Returns an inclusion proof or an exclusion proof. Send it as JSON or bytes. |
@@ -92,6 +93,37 @@ A question gives values for the first field of a record or a tuple, or the first
 The list may be empty, and in any order. One with a record that doesn't match is rejected as `record_doesnt_match`, and one with a repeat as `repeated_record`. One that leaves a match out, or adds one, is `wrong_list`.
 
 Neither a proof's size nor the time to make it grows with the number of matches, and checking a list takes about as long as building a trie of it. Among a million records, the proof for 100,000 matches is about 400 bytes, and they're checked in under a second.
+
+## Removing a record
+When a lot is sold, take out the seller's title and insert the buyer's. The new root, proofs and lookups are ready as soon as each call returns.
+
+```stet
+import you/patricia { Question, Trie }
+
+data Title { lot: u32, owner: Text }
+
+fn main() {
+  seller = Title { lot: 19, owner: "Edsger" }
+  buyer = Title { lot: 19, owner: "Alan" }
+  var registry = Trie.of([Title { lot: 17, owner: "Ada" }, Title { lot: 18, owner: "Grace" }, seller])
+
+  if not registry.remove(seller) { panic("the seller doesn't hold that lot") }
+  _ = registry.insert(buyer)
+
+  // Under the new root, the buyer is the lot's only holder.
+  root = registry.root()
+  asked = Question<Title>.of(u32(19))
+  verified = root.verify_lookup(asked, [buyer], registry.lookup_proof(asked))
+  found = root.found(asked, verified) else panic("it was checked for this root and question")
+  Console.print("Lot 19 has just these holders: {found.map(title => title.owner)}")
+}
+```
+
+A removal leaves the root that the other records would have had without it. The record's proof becomes one of exclusion, whose gap is the empty slot where its leaf was, if that branch still has two children. A branch can't have just one, so otherwise it's merged into its last child, and the gap is `other_leaf` or `other_extension`. Removing the only record leaves the empty trie.
+
+**A removal doesn't revoke a proof.** The seller's old one still verifies against the old root, so a verifier who wants today's holder needs today's root.
+
+A removal takes about as long as an insert, which is 5 to 10 microseconds among a million short records. Either one hashes a neighbor's key again if it moves that neighbor's leaf, so it's slower beside a very large record.
 
 ## Before you publish a root
 - **Both sides need the same record type.** A key has no field names or type name. If you add, reorder or resize a field, or reorder a variant's cases, a present record can be shown absent from an older root. Publish the type with the root.
@@ -150,7 +182,7 @@ A Digest is an array of 32 bytes, and a Nibble takes one byte. `empty` is the tr
 A question's path is the nibbles of its values' keys. A lookup proof's steps stop above the first node whose records all match, and the verifier works that node's digest out from the list. If nothing matches, they end at the empty trie, branch or extension that the path leaves, or else above a leaf, whose `List<Nibble>` is then in `other_leaf`.
 
 ## What's proved
-The laws that mention records are in proved.stet. Except for those on panics, they cover the calls that return.
+The laws that mention records are in proved.stet. Except for those on panics, they cover the calls that return. Those about a trie hold after any inserts and removals.
 
 **For any record type that can be copied,** with two records counting as one if they have the same key:
 - If any proof at all verifies a false answer against a trie's root, then that proof and the trie give a SHA-256 collision.
@@ -158,6 +190,7 @@ The laws that mention records are in proved.stet. Except for those on panics, th
 - An exclusion's gap is given by the root that it was checked against, and by no other. It says `empty_trie` only if that's the root of the empty set.
 - The list of a trie's matching records, each once and in any order, verifies with that trie's lookup proof. If a list verifies against a trie's root, by any proof at all, and it leaves a match out or adds a record, then the list, the proof and the trie give a SHA-256 collision.
 - Under any root, a verified list has only records that match, and none twice. It has each matching record that's shown included, and none that's shown excluded. Two verified lists agree on each record that matches both questions. Those last two hold unless the lists and the proofs give a collision.
+- A removal takes out that record and no other. If the record was there, it returns true and lowers the size by one, and otherwise it returns false and changes nothing. It leaves the root that any trie of the other records has.
 - Two tries that have the same records have the same root.
 - No extension has an empty path, and no branch has fewer than two children. The verifier accepts no proof that has such a step.
 
@@ -167,6 +200,7 @@ The laws that mention records are in proved.stet. Except for those on panics, th
 
 **For one sample record type,** with integers of up to 64 bits, Bool, Char, Text, a list, an array, a tuple, an optional, a variant and a refined type in it:
 - A trie has just the records that it was given, and its root doesn't depend on their order or on repeats.
+- A removal takes out just the record that's equal to the one it's given. That can be inserted again, which restores the root and the size.
 - A present record gets an inclusion proof that verifies. An absent one gets an exclusion proof that verifies, unless its path has the same SHA-256 as the leaf that it reaches.
 - A verified value gives back the record that was checked, and only with the root that it was checked against.
 - A question of the first field, the first two or all ten matches just the records whose fields equal its values. For other types and counts, the laws above take a match to be what `question.matches` says.
@@ -174,13 +208,14 @@ The laws that mention records are in proved.stet. Except for those on panics, th
 - A root is read back from the text that it prints as.
 - Verifying a proof of inclusion or exclusion always ends, and never panics.
 - Making a lookup proof and verifying one never panic, short of running out of stack or memory.
-- No key is the start of another, so building a trie and inserting into it never panic over that. Nor do they, `has`, `root` or `proof_for` panic in any other way, short of running out of stack or memory, or of a trie having 2^56 records.
+- No key is the start of another, so building a trie and inserting into it never panic over that. Nor do they, `remove`, `has`, `root` or `proof_for` panic in any other way, short of running out of stack or memory, or of a trie having 2^56 records.
 
 **Refused by the compiler:** making, changing or decoding a verified value outside the package, and reading its record, its gap or its list without a root. So are a key that's written by hand, a skipped field and a record's own `equals`, except that a type with a canonical form is keyed by that form, whatever it says. So is the key of a type whose forms go round with nothing between them, and a question that doesn't have the types of a record's leading fields. test/misuse.sh tries each from a program that imports the package.
 
 **Only tested:**
 - That the bytes of keys and the hashes are as described above, against known values and a plain model.
 - Sending roots and proofs as JSON or bytes. tests/golden/ has a proof of each kind from the first version that had it, which still has to be read, to verify and to be written the same way.
+- Which gap a removed record has, and how long a removal takes.
 - The exact size of a trie from `Trie.of`, what a `Rejection`, a `LookupRejection` and the other gaps say, and which texts are refused as roots.
 - That a lookup proof which is damaged, or has steps to spare, is rejected even with the true list. So are what a lookup proof shows of other records, its size, and the time to make it and to check it.
 - That digests are cached after each call, so that a query's time doesn't depend on the size of the record where it ends, unless a lookup proof has to show that record's key. That a cached one is right is proved.
