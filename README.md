@@ -182,45 +182,54 @@ A Digest is an array of 32 bytes, and a Nibble takes one byte. `empty` is the tr
 A question's path is the nibbles of its values' keys. A lookup proof's steps stop above the first node whose records all match, and the verifier works that node's digest out from the list. If nothing matches, they end at the empty trie, branch or extension that the path leaves, or else above a leaf, whose `List<Nibble>` is then in `other_leaf`.
 
 ## What's proved
-The laws that mention records are in proved.stet. Except for those on panics, they cover the calls that return. Those about a trie hold after any inserts and removals.
+The laws that mention records are in proved.stet. Those about a trie hold after any inserts and removals. Except for those on panics, they cover the calls that return. To "take a collision" means that whoever did it would have found two inputs with the same SHA-256.
 
-**For any record type that can be copied,** with two records counting as one if they have the same key:
-- If any proof at all verifies a false answer against a trie's root, then that proof and the trie give a SHA-256 collision.
-- Under any root, even one that no trie has, an inclusion proof and an exclusion proof of one record can't both verify, unless the two give a collision. Nor can two different proofs of the same answer. That doesn't show that a root is a trie's, so under a made-up one a record may have no proof at all.
-- An exclusion's gap is given by the root that it was checked against, and by no other. It says `empty_trie` only if that's the root of the empty set.
-- The list of a trie's matching records, each once and in any order, verifies with that trie's lookup proof. If a list verifies against a trie's root, by any proof at all, and it leaves a match out or adds a record, then the list, the proof and the trie give a SHA-256 collision.
-- Under any root, a verified list has only records that match, and none twice. It has each matching record that's shown included, and none that's shown excluded. Two verified lists agree on each record that matches both questions. Those last two hold unless the lists and the proofs give a collision.
+**For any record type that can be copied.** These laws go by keys: two records count as one if they have the same key, and a record matches a question if `question.matches` says so. That those agree with `==` is proved only at the sample types below.
+- Verifying a false inclusion or exclusion against a trie's root takes a collision, whatever the proof.
+- The list of a trie's matching records, each once and in any order, verifies with that trie's lookup proof. Verifying a list that leaves a match out, or adds a record, takes a collision.
 - A removal takes out that record and no other. If the record was there, it returns true and lowers the size by one, and otherwise it returns false and changes nothing. It leaves the root that any trie of the other records has.
 - Two tries that have the same records have the same root.
 - No extension has an empty path, and no branch has fewer than two children. The verifier accepts no proof that has such a step.
+- An exclusion's gap can be read with the root that it was checked against, and with no other. It says `empty_trie` only if that's the root of the empty set.
+
+The next three hold even under a made-up root, though under one a record may have no proof at all.
+- Showing one record both present and absent takes a collision. So does verifying two different proofs of its inclusion, or of its exclusion.
+- A verified list has only records that match, and none twice.
+- Contradicting a verified list takes a collision. That covers showing a match included that isn't listed, showing a listed record excluded, and a second list that disagrees on a record which matches both questions.
 
 **Two records have equal keys exactly when they're equal.** That's proved at sample types, which between them have every kind of part in the table of keys. It isn't proved again at your own type. It stops in two places:
 - A float's key is shared only by equal floats, or by all NaNs. For a record that holds floats, the law leaves out one with a NaN in it.
 - In the samples of a Set, a Map and a Deque, an item is a number or a text of up to 4 GiB.
 
-**For one sample record type,** with integers of up to 64 bits, Bool, Char, Text, a list, an array, a tuple, an optional, a variant and a refined type in it:
+**For one sample record type,** and not again for your own. Its ten fields have integers of up to 64 bits, Bool, Char, Text, a list, an array, a tuple, an optional, a variant and a refined type.
 - A trie has just the records that it was given, and its root doesn't depend on their order or on repeats.
 - A removal takes out just the record that's equal to the one it's given. That can be inserted again, which restores the root and the size.
-- A present record gets an inclusion proof that verifies. An absent one gets an exclusion proof that verifies, unless its path has the same SHA-256 as the leaf that it reaches.
+- A present record gets an inclusion proof that verifies. An absent one gets an exclusion proof that verifies, unless its path collides with the leaf that it reaches.
 - A verified value gives back the record that was checked, and only with the root that it was checked against.
-- A question of the first field, the first two or all ten matches just the records whose fields equal its values. For other types and counts, the laws above take a match to be what `question.matches` says.
+- A question of the first field, the first two or all ten matches just the records whose fields equal its values.
 - A verified lookup gives back the list that was checked, in its order, and only with its own root and question.
 - A root is read back from the text that it prints as.
 - Verifying a proof of inclusion or exclusion always ends, and never panics.
-- Making a lookup proof and verifying one never panic, short of running out of stack or memory.
-- No key is the start of another, so building a trie and inserting into it never panic over that. Nor do they, `remove`, `has`, `root` or `proof_for` panic in any other way, short of running out of stack or memory, or of a trie having 2^56 records.
+- `Trie.of`, `insert`, `remove`, `has`, `root`, `proof_for` and `verify_lookup` never panic, short of running out of stack or memory, or of a trie having 2^56 records. Nor does `lookup_proof` for a question of the first two fields. For other questions that's only tested.
 
-**Refused by the compiler:** making, changing or decoding a verified value outside the package, and reading its record, its gap or its list without a root. So are a key that's written by hand, a skipped field and a record's own `equals`, except that a type with a canonical form is keyed by that form, whatever it says. So is the key of a type whose forms go round with nothing between them, and a question that doesn't have the types of a record's leading fields. test/misuse.sh tries each from a program that imports the package.
+**Refused when your program is built.** These are tested, and not proved: test/misuse.sh tries each from a program that imports the package.
+- Making, changing or decoding a verified value outside the package, or reading its record, its gap or its list without a root.
+- A key that's written by hand, a skipped field or a record's own `equals`. A type with a canonical form is keyed by that form, whatever it says.
+- The key of a type whose canonical forms lead straight back to it.
+- A question that doesn't have the types of a record's leading fields.
 
 **Only tested:**
 - That the bytes of keys and the hashes are as described above, against known values and a plain model.
 - Sending roots and proofs as JSON or bytes. tests/golden/ has a proof of each kind from the first version that had it, which still has to be read, to verify and to be written the same way.
 - Which gap a removed record has, and how long a removal takes.
 - The exact size of a trie from `Trie.of`, what a `Rejection`, a `LookupRejection` and the other gaps say, and which texts are refused as roots.
-- That a lookup proof which is damaged, or has steps to spare, is rejected even with the true list. So are what a lookup proof shows of other records, its size, and the time to make it and to check it.
-- That digests are cached after each call, so that a query's time doesn't depend on the size of the record where it ends, unless a lookup proof has to show that record's key. That a cached one is right is proved.
+- That a lookup proof which is damaged, or has steps to spare, is rejected even with the true list.
+- What a lookup proof shows of other records, its size, and the time to make it and to check it.
+- That a query doesn't hash a large record again, since digests are cached. That a cached digest is right is proved. A small query can still get a large proof: one that shows a long run which two records share, or a lookup proof that shows another record's key.
 - Keys from a canonical form of your own, on a few examples. Nothing checks that your form agrees with your `equals`, or that one which holds its own type ends.
 
-**Checked as it runs:** a call panics if it runs out of stack. A trie 60,000 nodes deep, made from 900 MB of keys that were chosen for it, fits in a native program's stack. At other types than the sample, an insert, or the check of a lookup's list, would also panic if one key were the start of another, which the key format rules out.
+**Checked as it runs:**
+- A call panics if it runs out of stack, and whoever sends a lookup's list chooses how deep `verify_lookup` goes. A native program handles a trie 60,000 nodes deep, made from 900 MB of keys that were chosen for it. A Wasm build under Node runs out at about 2,500, which takes under 4 MB.
+- At other types than the sample, an insert, or the check of a lookup's list, would panic if one key were the start of another. The key format rules that out.
 
 **Assumed:** that nobody can find a SHA-256 collision, and that std's SHA-256 is right.
