@@ -25,3 +25,46 @@ These are limits that README.md or NOTES.md names, and that could hurt a user. I
 6. **A leading field that has its own `where` is awkward to look up.** For `data Title { lot: u32 where it > 0, owner: Text }`, `Question<Title>.of(u32(17))` is refused, and that field's type has no name to convert to. The caller has to build a whole record and pass its field, or give the type a name.
 7. **A dishonest publisher can make two roots for one set.** For the set of the byte 0xab, an extension of `[10]` over the leaf of `[11]` verifies, under another root than the trie's.
 8. **A removal doesn't always leave an empty slot,** which is the open question in NOTES.md. Remove lot 18 from lots 17 and 18, and its gap is `other_leaf` at depth 0. I agree with the code: the ticket's wording would need a branch of one child, which SPEC.md forbids.
+
+## 2027-01-07, at f88e55b
+**One bug: a crafted list keeps `verify_lookup` busy for minutes.** I found no wrong answer.
+
+### The bug
+**Input.** The record type is `data Report { station: u32, limits: List<Int>, readings: List<Int> }`, and the question is for station 17. This list has 8,001 records, and is 16 MB as JSON:
+
+```stet
+zeros = List.filled(500, 0)
+var reports: List<Report> = [Report { station: 17, limits: zeros, readings: List.filled(4_000_000, 0) }]
+for at in 0..500 {
+  for digit in reverse 0..16 {
+    var limits = copy zeros
+    limits[at] = 1 << (4 * digit)
+    reports.push(Report { station: 17, limits, readings: [] })
+  }
+}
+```
+
+**The right answer** is a verdict within seconds. README.md lets the list be in any order, and the same list reversed takes under a second. A verifier gets its list from someone that it doesn't trust, and neither README.md nor NOTES.md warns that the sender can choose how long it takes.
+
+**What the program did,** in a native `stet build`. Each verdict was right.
+
+| Call | As given | Reversed |
+|-|-|-|
+| `verify_lookup` with the list's own root and true proof | 142 s | 0.22 s |
+| `verify_lookup` with the empty set's root and `LookupProof { steps: [] }` | 166 s | 0.28 s |
+
+So the sender needs no valid proof. A 4 MB list of the same kind, with 250 limits and a million readings, took 8 s against 0.06 s. Text does it too: a 38 MB list, of one 20 MB body and then 6,000 titles that each differ from its title in one letter, took 59 s against 0.11 s. I made these lists on purpose, and found no everyday data that's slow.
+
+### What else I tried
+All of it was from separate programs that import the package, in places that the last review didn't name.
+- About 40 kinds of leading field, each through an insert, a lookup, a removal, both proofs and the importer's `stet prove`. They included borrows, empty and huge arrays, vectors, generic and mutually recursive types, and an own `equals` inside a Map. Each was keyed rightly. A `read T`, a Literal and a `json.Value` are refused, and README.md doesn't offer them.
+- Questions of a type that has the field's name but comes from another package, or has other type arguments, and a form whose line is private to another module. Each was refused.
+- Forging a verified value or a question with a trait that builds by parts, passing one at a refined type's parent, and editing a `shared` record through one. Each was refused.
+- The golden proofs, read under another package name, and proofs of up to 160 MB or 8,000 branches through JSON and bytes. Each came back the same.
+- Eight tasks inserting and removing in one shared trie, and checking proofs from copies of it. A trie 30,000 deep, built, copied and dropped in tasks. Five million inserts and removals, which stayed at 13 MB.
+- A Python build, which gives the ticket's root, the demo, and `stet release` in a fresh clone.
+
+### For the owner to decide
+The last review's eight limits still stand. These two are where README.md's figures stop holding.
+1. **The depth of 60,000 needs a large stack.** A library built for Python ran out of stack on a trie 1,000 deep, which takes 500 KB of keys, in a thread with a 256 KB stack. It handled 20,000 in Python's default threads.
+2. **"About 2 seconds and under 300 MB" depends on the records' shape.** A process with a million titles, two to a lot, peaked at 361 MB. With a million lists of 20 Bools it took 8 s and 526 MB. Both figures include the list of records.
