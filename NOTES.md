@@ -21,6 +21,7 @@
 15. If my program builds, each of its questions has just the types of a record's or a tuple's leading fields, in order.
 16. Of records that don't match, a lookup proof shows only hashes and extensions' runs, and the rest of one key if nothing matches and the question's path ends at that key's leaf.
 17. A removal takes out that record and no other.
+18. No list runs my verifier out of stack by the way its keys branch, and none is refused for its depth.
 
 ## Other rules
 - All NaNs count as one value, and 0.0 and -0.0 share a key.

@@ -532,8 +532,9 @@ pub fn looking_up_never_panics(trie: Trie<Sample>, id: u64, name: Text) {
   _ = trie.lookup_proof(Question<Sample>.of(id, name))
 }
 
+// The list comes from a stranger, so it mustn't be able to run the verifier out of stack either.
 pub fn verifying_a_lookup_never_panics(root: Root<Sample>, answer: Answer<Sample>) {
-  claim never panics except [tree.paths_overlap, "deep recursion"]
+  claim never panics except [tree.paths_overlap]
   claim tree.paths_overlap never called
 
   prove every record in answer.records { overlap.stands_apart(record) } by {
