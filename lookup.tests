@@ -12,7 +12,7 @@ fn sample() -> Tree {
     top = tree.with_path(top.take(), nibbles.split(key.be_bytes()))
   }
 
-  top
+  tree.Cursor(top).finish()
 }
 
 fn proof_of(hex: Str) -> LookupProof { proof_along(sample(), path_of(hex)) }

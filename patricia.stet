@@ -14,7 +14,7 @@ import ./proofs/overlap { stands_apart }
 import ./question
 import ./step
 import ./verifier
-import ./tree { Query, Tree }
+import ./tree { Cursor, Query, Tree }
 
 pub type Nibble = nibbles.Nibble
 
@@ -154,9 +154,7 @@ pub fn Trie.remove(edit self, record: T) -> Bool {
   true
 }
 
-fn Trie.cache_digests(edit self) {
-  if edit @tree is some(top) { top.cache_digests() }
-}
+fn Trie.cache_digests(edit self) { @tree = Cursor(@tree.take()).finish() }
 
 pub fn Trie.has(self, record: T) -> Bool {
   claim result == @holds(path_of(record))

@@ -1,6 +1,8 @@
 // The trie itself, as a set of paths. No path may be the start of another, which is true of the
 // keys of any one type. So paths only end at leaves, and a branch has no value of its own.
 
+part cursor
+
 import ./nibbles { Nibble }
 import ./step { Digest, Step, hash, hash_of }
 
@@ -10,11 +12,12 @@ pub type Tree = Box<Node>?
 // A leaf has the rest of one path, and an extension has a run that all the paths below it share.
 pub type Shape = leaf(List<Nibble>) | extension(List<Nibble>, Box<Node>) | branch(List<Tree>)
 
-// A new node has no cached digest until `cache_digests`, so a batch of inserts hashes it only once.
+// A new node has no cached digest until `Cursor.finish`, so a batch of inserts hashes it only once.
 // A leaf caches the digest of its rest too, or each query that ended there would hash its record.
 pub type Node { pub readonly shape: Shape, cached: Digest? = none, cached_rest: Digest? = none }
   claim is_compact(@shape)
   claim if @cached is some(digest) { digest == hash_of(step_of(@shape)) }
+  claim if @cached is not none { has_hashed_children(@shape) }
   claim if @cached_rest is some(digest) { @shape is :leaf(rest) and digest == hash_of(rest) }
 
 // An extension leads to a branch, so that each set of paths has just one tree.
@@ -272,6 +275,21 @@ fn boxed(take shape: Shape) -> Box<Node> {
 
 // ## Digests
 
+// Whether every node has its digest, so that reading one never goes down the tree.
+pub spec fn is_hashed(tree: Tree) -> Bool {
+  if tree is some(top) { top.is_hashed() } else { true }
+}
+
+pub spec fn Node.is_hashed(self) -> Bool { @cached is not none }
+
+spec fn has_hashed_children(shape: Shape) -> Bool {
+  match shape {
+    :leaf(_) => true
+    :extension(_, child) => child.is_hashed()
+    :branch(children) => every slot in children { is_hashed(slot) }
+  }
+}
+
 pub spec fn top_step_of(tree: Tree) -> Step {
   if tree is some(top) { step_of(top.shape) } else { :empty }
 }
@@ -297,7 +315,7 @@ pub fn root_digest(tree: Tree) -> Digest {
 fn Node.digest(self) -> Digest {
   claim result == hash_of(step_of(@shape))
 
-  @cached else hash(@step())
+  @cached else panic("a node is hashed before its digest is read")
 }
 
 pub fn Node.step(self) -> Step {
@@ -335,23 +353,13 @@ pub fn Node.digest_after(self, depth: Int) -> Digest {
   }
 }
 
-// Hashes the nodes that have changed since the last call.
-// allow(may-not-terminate): it only goes down the tree, no deeper than `with_path` has been.
-pub fn Node.cache_digests(edit self) {
-  claim @cached is not none
-  claim hold_the_same(self, old self)
-  claim @leaf_count() == (old self).leaf_count()
-  claim (@shape is :branch(_)) == (old @shape is :branch(_))
+fn Node.cache_digests(edit self) {
+  proved require has_hashed_children(@shape)
+
+  claim @is_hashed() and identical(@shape, old @shape)
 
   if @cached is not none { return }
-  match edit @shape {
-    :leaf(rest) => @cached_rest = hash(rest)
-    :extension(_, child) => child.cache_digests()
-    :branch(children) => for edit slot in children {
-      if edit slot is some(child) { child.cache_digests() }
-    }
-  }
-
+  if @shape is :leaf(rest) { @cached_rest = hash(rest) }
   @cached = hash(@step())
 }
 

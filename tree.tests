@@ -90,15 +90,17 @@ fn uncached_count(node: Node) -> Int {
   below + Int(node.cached is none)
 }
 
-// A missed digest would still give the right root, but each proof would hash whole subtrees.
+fn hashed(take top: Box<Node>) -> Box<Node> { Cursor(top).finish() else panic("it has a node") }
+
+// A missed digest would be a panic, and one that was dropped needlessly would be hashed again.
 test "every digest is cached, and an insert drops only those on its path" {
   var top = tree_of(["abcd", "abc1", "a000"]) else panic("it has three keys")
-  top.cache_digests()
+  top = hashed(top)
   expect uncached_count(top) == 0
 
   top = with_path(top, [10, 15, 0, 0])
   expect uncached_count(top) == 4  // The top extension, its branch and the new leaf's two.
-  top.cache_digests()
+  top = hashed(top)
   expect uncached_count(top) == 0
 }
 
@@ -110,7 +112,7 @@ test "a removal drops only the digests on its path, and those of a leaf that mov
     ("a000", 1),  // Just the extension, which now leads to the lower branch.
     ("ab1d", 2),  // The last leaf's two.
   ] {
-    top.cache_digests()
+    top = hashed(top)
     top = without_path(top, path_from(gone)) else panic("abcd is left")
     expect uncached_count(top) == dropped
   }

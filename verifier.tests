@@ -5,11 +5,7 @@ import ./tree { Tree }
 fn path_of(key: u16) -> List<Nibble> { nibbles.split(key.be_bytes()) }
 
 // An extension for a, a branch, and under its b another extension, a branch and two leaves.
-fn sample() -> Tree {
-  var sample: Tree = none
-  for key in [u16(0xabcd), 0xabc1, 0xa000] { sample = tree.with_path(sample.take(), path_of(key)) }
-  sample
-}
+fn sample() -> Tree { tree_of([u16(0xabcd), 0xabc1, 0xa000].map(path_of)) }
 
 fn steps_for(key: u16) -> List<Step> { tree.steps_along(sample(), path_of(key)) }
 
@@ -31,7 +27,7 @@ test "a proof shows where an absent path ends or diverges" {
 }
 
 test "a gap's depth includes the part of an extension that matches" {
-  pair: Tree = tree.with_path(tree.with_path(none, path_of(0xabcd)), path_of(0xabc1))
+  pair = tree_of([path_of(0xabcd), path_of(0xabc1)])
   path = path_of(0xab00)
   expect find_gap(tree.root_digest(pair), tree.steps_along(pair, path), path)
     == Gap { obstacle: :other_extension, depth: 2 }
@@ -163,7 +159,7 @@ test "under a made-up root, no gap denies a record that can be shown present" (t
 fn tree_of(paths: [List<Nibble>]) -> Tree {
   var top: Tree = none
   for path in paths { top = tree.with_path(top.take(), path) }
-  top
+  tree.Cursor(top).finish()
 }
 
 fn passes_lookup(root: Digest, shown: LookupProof, prefix: [Nibble], listed: Tree) -> Bool {

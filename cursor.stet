@@ -1,0 +1,166 @@
+// Walks up and down a tree while changing it. The nodes above are kept in a list, and not on the
+// stack, since whoever sends a lookup's list chooses how deep its tree is.
+
+part of tree
+
+// A tree that has been taken apart on the way down to `here`. `trail` is the nibbles that lead
+// there.
+pub type Cursor { above: List<Parent>, trail: List<Nibble>, here: Tree }
+  claim @trail == trail_of(@above)
+  claim every parent in @above { parent.is_compact() }
+  claim every at in 1..@above.size {
+    @above[at - 1] is :branch(_, _) or @above[at] is :branch(_, _)
+  }
+  claim if @above.last() is some(parent) {
+    @here is some(node) and (parent is :branch(_, _) or node.shape is :branch(_))
+  }
+
+// A node without the child that the cursor went down to. A branch says which slot that was in.
+type Parent = extension(List<Nibble>) | branch(List<Tree>, Nibble)
+
+spec fn Parent.is_compact(self) -> Bool {
+  match self {
+    :extension(run) => run.size > 0
+    :branch(others, nibble) =>
+      others.size == 16 and others[nibble] is none and others.count(slot => slot is not none) >= 1
+  }
+}
+
+spec fn Parent.holds(self, path: [Nibble]) -> Bool {
+  self is :branch(others, _)
+    and path.size > 0
+    and others.get(path[0]) is some(slot)
+    and holds(slot, path[1..])
+}
+
+spec fn Parent.leaf_count(self) -> Int {
+  if self is :branch(others, _) { others.sum(slot => leaf_count(slot)) } else { 0 }
+}
+
+spec fn trail_of(above: [Parent]) -> List<Nibble> {
+  last = above.last() else return []
+  trail_of(above[..above.size - 1]) + match last {
+    :extension(run) => run
+    :branch(_, nibble) => [nibble]
+  }
+}
+
+// Whether the path is below one of the parents' other children.
+spec fn holds_aside(above: [Parent], path: [Nibble]) -> Bool {
+  last = above.last() else return false
+  higher = above[..above.size - 1]
+  trail = trail_of(higher)
+  holds_aside(higher, path) or (trail.is_prefix_of(path) and last.holds(path[trail.size..]))
+}
+
+// These two are about the whole tree, wherever the cursor is in it.
+pub spec fn Cursor.holds(self, path: [Nibble]) -> Bool {
+  holds_aside(@above, path) or (@trail.is_prefix_of(path) and holds(@here, path[@trail.size..]))
+}
+
+pub spec fn Cursor.leaf_count(self) -> Int {
+  @above.sum(parent => parent.leaf_count()) + leaf_count(@here)
+}
+
+// Starts at the top of the tree.
+pub fn Cursor.new(take tree: Tree) -> Cursor {
+  claim every query: Query { result.holds(query.path) == holds(old tree, query.path) }
+  claim result.leaf_count() == leaf_count(old tree)
+
+  Cursor { above: [], trail: [], here: tree }
+}
+
+// Goes to the child that the nibble leads to. An extension has only one.
+fn Cursor.down(edit self, nibble: Nibble) {
+  proved require @here is some(node) and node.child(nibble) is not none
+
+  claim every query: Query { @holds(query.path) == (old self).holds(query.path) }
+  claim @leaf_count() == (old self).leaf_count()
+
+  node = @here.take() else panic("there's a node to go down from")
+  Node { shape, .. } = take node.value
+  match take shape {
+    :leaf(_) => panic("a leaf has no child")
+    :extension(run, child) => {
+      @trail.extend(run)
+      @above.push(:extension(run))
+      @here = child
+    }
+    :branch(children) => {
+      var others = children
+      @trail.push(nibble)
+      @here = others[nibble].take()
+      @above.push(:branch(others, nibble))
+    }
+  }
+}
+
+fn Node.child(self, nibble: Nibble) -> read Node? {
+  match @shape {
+    :leaf(_) => none
+    :extension(_, child) => child.value
+    :branch(children) => (try children[nibble]).value
+  }
+}
+
+// Puts the last parent together again, and goes to it.
+fn Cursor.up(edit self) {
+  proved require @above.size > 0
+
+  claim every query: Query { @holds(query.path) == (old self).holds(query.path) }
+  claim @leaf_count() == (old self).leaf_count()
+
+  parent = @above.pop() else panic("there's a parent to go up to")
+  child = @here.take() else panic("a parent has a child")
+  match take parent {
+    :extension(run) => {
+      @trail.truncate(@trail.size - run.size)
+      @here = boxed(:extension(run, child))
+    }
+    :branch(others, nibble) => {
+      var children = others
+      children[nibble] = child
+      @trail.truncate(@trail.size - 1)
+      @here = boxed(:branch(children))
+    }
+  }
+}
+
+// Hashes the nodes that have changed, from the bottom up, and returns the whole tree.
+pub fn Cursor.finish(take self) -> Tree {
+  claim is_hashed(result)
+  claim every query: Query { holds(result, query.path) == (old self).holds(query.path) }
+  claim leaf_count(result) == (old self).leaf_count()
+
+  var cursor = take self
+  while edit cursor.here is some(node) {
+    invariant every query: Query { cursor.holds(query.path) == (old self).holds(query.path) }
+    invariant cursor.leaf_count() == (old self).leaf_count()
+
+    if node.way_to_unhashed_child() is some(nibble) {
+      cursor.down(nibble)
+      continue
+    }
+
+    node.cache_digests()
+    if cursor.above.is_empty() { break }
+    cursor.up()
+  }
+
+  take cursor.here
+}
+
+fn Node.way_to_unhashed_child(self) -> Nibble? {
+  claim if result is some(nibble) {
+    @child(nibble) is some(child) and child.cached is none
+  } else {
+    has_hashed_children(@shape)
+  }
+
+  match @shape {
+    :leaf(_) => none
+    :extension(run, child) => if child.cached is none { run[0] } else { none }
+    :branch(children) =>
+      Nibble(try children.find_where(slot => slot is some(child) and child.cached is none))
+  }
+}
