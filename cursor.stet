@@ -47,6 +47,10 @@ spec fn trail_of(above: [Parent]) -> List<Nibble> {
 
 // Whether the path is below one of the parents' other children.
 spec fn holds_aside(above: [Parent], path: [Nibble]) -> Bool {
+  claim if result and every parent in above { parent.is_compact() } {
+    not trail_of(above).is_prefix_of(path)
+  }
+
   last = above.last() else return false
   higher = above[..above.size - 1]
   trail = trail_of(higher)
@@ -68,6 +72,44 @@ pub fn Cursor.new(take tree: Tree) -> Cursor {
   claim result.leaf_count() == leaf_count(old tree)
 
   Cursor { above: [], trail: [], here: tree }
+}
+
+// Adds a path, and returns false if it was already there. The cursor stays where the path left the
+// tree, since the next one often starts the same way.
+pub fn Cursor.add(edit self, path: [Nibble]) -> Bool {
+  spec is_apart = every query: Query {
+    if (old self).holds(query.path) { not nest(query.path, path) }
+  }
+
+  claim result == not (old self).holds(path)
+  claim every query: Query {
+    @holds(query.path) == (query.path == path or (old self).holds(query.path))
+  }
+
+  claim @leaf_count() == (old self).leaf_count() + if result { 1 } else { 0 }
+  claim if is_apart { paths_overlap never called }
+  claim never panics except [paths_overlap]
+  claim terminates
+
+  @follow(path)
+  rest = path[@trail.size..]
+  if has(@here, rest) { return false }
+  @here = with_path(@here.take(), rest)
+  true
+}
+
+// Goes to the node where the path ends or diverges.
+fn Cursor.follow(edit self, path: [Nibble]) {
+  claim @trail.is_prefix_of(path)
+  claim if @here is some(node) { Visit { node, rest: path[@trail.size..] }.next() is none }
+  claim every query: Query { @holds(query.path) == (old self).holds(query.path) }
+  claim @leaf_count() == (old self).leaf_count()
+
+  shared = path.common_prefix(@trail).size
+  while @trail.size > shared { @up() }
+  while @here is some(node) and Visit { node, rest: path[@trail.size..] }.next() is not none {
+    @down(path[@trail.size])
+  }
 }
 
 // Goes to the child that the nibble leads to. An extension has only one.

@@ -1,19 +1,13 @@
 import codec
 import ./nibbles
+import ./tests/trees { tree_of }
 
 fn path_of(hex: Str) -> List<Nibble> {
   nibbles.split(codec.from_hex(hex.pad_end(4, '0')) else panic("not hex")).first_items(hex.size)
 }
 
 // An extension for a, a branch, and under its b an extension for c, a branch and two leaves.
-fn sample() -> Tree {
-  var top: Tree = none
-  for key in [u16(0xabcd), 0xabc1, 0xa012] {
-    top = tree.with_path(top.take(), nibbles.split(key.be_bytes()))
-  }
-
-  tree.Cursor(top).finish()
-}
+fn sample() -> Tree { tree_of(["abcd", "abc1", "a012"].map(path_of)) }
 
 fn proof_of(hex: Str) -> LookupProof { proof_along(sample(), path_of(hex)) }
 fn steps_along(hex: Str) -> List<Step> { tree.steps_along(sample(), path_of(hex)) }

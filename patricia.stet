@@ -80,6 +80,7 @@ internal spec fn Proof.steps(self) -> List<Step> {
 // A set of records. It keeps their keys, and not the records themselves.
 pub type Trie<T: Keyed> { internal readonly tree: Tree, pub readonly size: Size }
   claim @size == tree.leaf_count(@tree)
+  claim tree.is_hashed(@tree)
   claim every method {
     if (old self).has_only_keys() { @has_only_keys() }
   }
@@ -101,15 +102,12 @@ pub fn Trie.of(records: [T]) -> Trie<T> {
   claim result.size <= records.size and (result.size == records.size) == has_no_repeats(records)
   claim result.has_only_keys()
 
-  var trie = Trie<T>.new()
+  var cursor = Cursor(none), size: Size = 0
   for record in records {
-    invariant trie.has_only_keys()  // This is why no path overlaps the next.
-
-    _ = trie.add(record)
+    if cursor.add(path_of(record)) { size += 1 }
   }
 
-  trie.cache_digests()
-  trie
+  Trie { tree: cursor.finish(), size }
 }
 
 // Adds a record, and returns false if it was already there.
@@ -122,16 +120,11 @@ pub fn Trie.insert(edit self, record: T) -> Bool {
 
   claim if stands_apart(record) and (old self).has_only_keys() { tree.paths_overlap never called }
 
-  is_new = @add(record)
-  @cache_digests()
-  is_new
-}
-
-fn Trie.add(edit self, record: T) -> Bool {
   path = path_of(record)
-  proof overlap.a_key_never_overlaps(@tree, record, path)
   if tree.has(@tree, path) { return false }
-  @tree = tree.with_path(@tree.take(), path)
+  var cursor = Cursor(@tree.take())
+  _ = cursor.add(path)
+  @tree = cursor.finish()
   @size += 1
   true
 }
@@ -148,13 +141,10 @@ pub fn Trie.remove(edit self, record: T) -> Bool {
 
   path = path_of(record)
   if not tree.has(@tree, path) { return false }
-  @tree = tree.without_path(@tree.take(), path)
+  @tree = Cursor(tree.without_path(@tree.take(), path)).finish()
   @size -= 1
-  @cache_digests()
   true
 }
-
-fn Trie.cache_digests(edit self) { @tree = Cursor(@tree.take()).finish() }
 
 pub fn Trie.has(self, record: T) -> Bool {
   claim result == @holds(path_of(record))

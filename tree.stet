@@ -111,59 +111,45 @@ pub fn has(tree: Tree, path: [Nibble]) -> Bool {
   visit.node.shape is :leaf(ending) and visit.rest == ending
 }
 
-// Whether the path stops above the leaves, or is a leaf's path with some added or taken off its
-// end.
-pub spec fn overlaps(tree: Tree, path: [Nibble]) -> Bool {
-  tree is some(node) and node.overlaps(path)
+// Whether one is the other with some nibbles added.
+pub spec fn nest(a: [Nibble], b: [Nibble]) -> Bool {
+  a != b and (a.is_prefix_of(b) or b.is_prefix_of(a))
 }
 
+// Whether the path stops above this node's leaves, or is its own path with some added to its end.
 pub spec fn Node.overlaps(self, path: [Nibble]) -> Bool {
-  match @shape {
-    :leaf(rest) => path != rest and (path.is_prefix_of(rest) or rest.is_prefix_of(path))
-    :extension(run, child) => if run.is_prefix_of(path) {
-      child.overlaps(path[run.size..])
-    } else {
-      path.is_prefix_of(run)
-    }
-    :branch(children) =>
-      path.size == 0 or (children.get(path[0]) is some(some(child)) and child.overlaps(path[1..]))
-  }
+  path.is_prefix_of(@stem()) or (@shape is :leaf(rest) and rest.is_prefix_of(path))
 }
 
-// Returns a tree that has `path` as well.
-// allow(deep-input): to be n branches deep, a tree needs n keys that average n / 4 bytes or more.
-pub fn with_path(take tree: Tree, path: [Nibble]) -> Box<Node> {
+// Returns a tree that has `path` as well, which has to leave this one at its top node.
+fn with_path(take tree: Tree, path: [Nibble]) -> Box<Node> {
+  proved require not holds(tree, path)
+  proved require if tree is some(top) { Visit { node: top, rest: path }.next() is none }
+
   claim every query: Query {
     result.holds(query.path) == (query.path == path or holds(old tree, query.path))
   }
 
-  claim result.leaf_count() == leaf_count(old tree) + if holds(old tree, path) { 0 } else { 1 }
+  claim result.leaf_count() == leaf_count(old tree) + 1
   claim if (old tree)?.shape is some(:branch(_)) { result.shape is :branch(_) }
-  claim if not overlaps(old tree, path) { paths_overlap never called }
-  claim never panics except [paths_overlap, "deep recursion"]
-  claim terminates
-  decreases path.size
+  claim if not (old tree is some(top) and top.overlaps(path)) { paths_overlap never called }
+  claim never panics except [paths_overlap]
 
   node = take tree else return boxed(:leaf(copy path))
   Node { shape, .. } = take node.value
   match take shape {
     :leaf(rest) => {
-      if rest == path { return boxed(:leaf(rest)) }
       at = first_difference(path, rest)
       fork(path, at, rest[at], boxed(:leaf(copy rest[at + 1..])))
     }
     :extension(run, child) => {
-      if path.strip_prefix(run) is some(rest) {
-        return boxed(:extension(run, with_path(child, rest)))
-      }
-
       at = first_difference(path, run)
       fork(path, at, run[at], extended(run[at + 1..], child))
     }
     :branch(children) => {
       nibble = path.first() else paths_overlap()
       var grown = children
-      grown[nibble] = with_path(grown[nibble].take(), path[1..])
+      grown[nibble] = boxed(:leaf(copy path[1..]))
       boxed(:branch(grown))
     }
   }
@@ -199,7 +185,7 @@ fn extended(run: [Nibble], take branch: Box<Node>) -> Box<Node> {
 }
 
 // Returns a tree that has every path but `path`.
-// allow(deep-input): it goes no deeper than `with_path` has been.
+// allow(deep-input): only a publisher calls it, on a tree of its own records.
 pub fn without_path(take tree: Tree, path: [Nibble]) -> Tree {
   claim every query: Query {
     holds(result, query.path) == (query.path != path and holds(old tree, query.path))

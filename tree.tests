@@ -1,13 +1,10 @@
 import codec
 import ./patricia { Trie }
+import ./tests/trees
 
 fn path_from(hex: Str) -> List<Nibble> { nibbles.split(codec.from_hex(hex) else panic("not hex")) }
 
-fn tree_of(hex_keys: [Str]) -> Tree {
-  var tree: Tree = none
-  for hex in hex_keys { tree = with_path(tree.take(), path_from(hex)) }
-  tree
-}
+fn tree_of(hex_keys: [Str]) -> Tree { trees.tree_of(hex_keys.map(path_from)) }
 
 fn hex_of(path: [Nibble]) -> Text { path.map(nibble => Int(nibble).hex(1)).join("") }
 
@@ -95,10 +92,12 @@ fn hashed(take top: Box<Node>) -> Box<Node> { Cursor(top).finish() else panic("i
 // A missed digest would be a panic, and one that was dropped needlessly would be hashed again.
 test "every digest is cached, and an insert drops only those on its path" {
   var top = tree_of(["abcd", "abc1", "a000"]) else panic("it has three keys")
-  top = hashed(top)
   expect uncached_count(top) == 0
 
-  top = with_path(top, [10, 15, 0, 0])
+  var cursor = Cursor(top)
+  expect cursor.add([10, 15, 0, 0])
+  while not cursor.above.is_empty() { cursor.up() }
+  top = cursor.here else panic("it has four keys")
   expect uncached_count(top) == 4  // The top extension, its branch and the new leaf's two.
   top = hashed(top)
   expect uncached_count(top) == 0

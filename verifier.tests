@@ -1,5 +1,6 @@
 import ./lookup { LookupProof }
 import ./nibbles
+import ./tests/trees { tree_of }
 import ./tree { Tree }
 
 fn path_of(key: u16) -> List<Nibble> { nibbles.split(key.be_bytes()) }
@@ -154,12 +155,6 @@ test "under a made-up root, no gap denies a record that can be shown present" (t
   for (absent, gap) in gaps {
     expect present.all(path => leaves_room_for(gap, absent, path))
   }
-}
-
-fn tree_of(paths: [List<Nibble>]) -> Tree {
-  var top: Tree = none
-  for path in paths { top = tree.with_path(top.take(), path) }
-  tree.Cursor(top).finish()
 }
 
 fn passes_lookup(root: Digest, shown: LookupProof, prefix: [Nibble], listed: Tree) -> Bool {

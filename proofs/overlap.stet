@@ -3,8 +3,7 @@
 
 import ../keyed { Keyed, key }
 import ../nibbles { Nibble, spell }
-import ../tree { Node, Query, Tree }
-import ./uniqueness { outer_path }
+import ../tree { Query, Tree }
 
 // These are about `key` and not `encoding`, so that a trie's claims hold at an unknown type too.
 
@@ -29,35 +28,6 @@ pub spec fn has_only_keys<T: Keyed>(top: Tree) -> Bool {
   every query: Query {
     if tree.holds(top, query.path) {
       any record: T { is_path_of(query.path, record) }
-    }
-  }
-}
-
-// One of the node's paths that starts `path` or is started by it, if `path` overlaps the node.
-spec fn culprit(node: Node, path: [Nibble]) -> List<Nibble> {
-  claim if node.overlaps(path) {
-    node.holds(result)
-      and result != path
-      and (result.is_prefix_of(path) or path.is_prefix_of(result))
-  }
-
-  match node.shape {
-    :extension(run, child) if run.is_prefix_of(path) => run + culprit(child, path[run.size..])
-    :branch(children) if path.size > 0 and children[path[0]] is some(child) =>
-      [path[0]] + culprit(child, path[1..])
-    else => outer_path(node, false)
-  }
-}
-
-pub proof fn a_key_never_overlaps<T: Keyed>(top: Tree, record: T, path: [Nibble]) {
-  claim if stands_apart(record) and has_only_keys<T>(top) and is_path_of(path, record) {
-    not tree.overlaps(top, path)
-  }
-
-  if top is some(node) and node.overlaps(path) and is_path_of(path, record) {
-    query = Query { path: culprit(node, path) }
-    prove every other: T {
-      if is_path_of(query.path, other) { keys_nest(record, other) }
     }
   }
 }
