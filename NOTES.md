@@ -22,6 +22,7 @@
 16. Of records that don't match, a lookup proof shows only hashes and extensions' runs, and the rest of one key if nothing matches and the question's path ends at that key's leaf.
 17. A removal takes out that record and no other.
 18. No list runs my verifier out of stack by the way its keys branch, and none is refused for its depth.
+19. Whatever list I'm sent, in whatever order, I get the right verdict in time roughly in proportion to its keys' size. `Trie.of` takes such a time too, but a single insert or removal may be slow beside a very large record.
 
 ## Other rules
 - All NaNs count as one value, and 0.0 and -0.0 share a key.

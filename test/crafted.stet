@@ -73,4 +73,74 @@ fn check_the_reports() {
   }
 }
 
-fn main() { check_the_reports() }
+// ## Drawn lists
+
+data Note { shelf: u8, label: List<u8>, body: Text, edition: u8 }
+
+const label_size = 2000
+
+// A few large notes, which share all but their ends, and many small ones whose labels each differ
+// from theirs in one nibble. One large note makes a long leaf, and more make a long extension.
+fn draw_notes(edit rng: random.Rng) -> List<Note> {
+  label = List.filled_by(label_size, _ => u8(rng.below(256)))
+  body = "x".repeat(4_000_000 + rng.below(4_000_000))
+  large = List.filled_by(1 + rng.below(3), edition => Note {
+    shelf: 1,
+    label,
+    body,
+    edition: u8(edition),
+  })
+
+  longest_small = [0, 100, 1000][rng.below(3)]
+  var small = List.filled_by(2 * label_size, at => {
+    var near = copy label
+    near[at / 2] ^= u8(1 + rng.below(15)) << if at % 2 == 0 { 4 } else { 0 }
+    Note { shelf: 1, label: near, body: "y".repeat(rng.below(longest_small + 1)), edition: 0 }
+  })
+
+  match rng.below(6) {
+    0 => small.reverse()
+    1 => rng.shuffle(edit small)
+    else => {}
+  }
+
+  // Half of the lists start with the large notes, and some have notes twice.
+  split = rng.below(2) * rng.below(small.size / 4)
+  small[..split] + large + small[split..] + small[..rng.below(2) * rng.below(small.size)]
+}
+
+fn quickest_of_three(work: fn()) -> Duration {
+  min(time_of(work), min(time_of(work), time_of(work)))
+}
+
+// The yardstick is notes of the same sizes whose keys part at once, so that each is just hashed.
+fn check_time_follows_size(seed: Int) {
+  var rng = random.new(seed)
+  notes = draw_notes(edit rng)
+  plain =
+    notes.map(note => Note { ..note, label: List.filled_by(label_size, _ => u8(rng.below(256))) })
+
+  allowed = quickest_of_three(() => { _ = Trie.of(plain) }) * 5
+  trie = Trie.of(notes)
+  if quickest_of_three(() => { _ = Trie.of(notes) }) > allowed {
+    panic("list {seed} is slow to build")
+  }
+
+  asked = Question<Note>.of(u8(1))
+  checking = quickest_of_three(() => {
+    _ = trie.root().verify_lookup(asked, notes, trie.lookup_proof(asked)) catch e {
+      if e is not :repeated_record { panic("list {seed} is rejected: {e}") }
+      if trie.size == notes.size { panic("list {seed} has no repeat") }
+      return
+    }
+
+    if trie.size < notes.size { panic("list {seed} has a repeat, and verified") }
+  })
+
+  if checking > allowed { panic("list {seed} is slow to check") }
+}
+
+fn main() {
+  for seed in 0..8 { check_time_follows_size(seed) }
+  check_the_reports()
+}
