@@ -93,7 +93,7 @@ pub fn Trie.new() -> Trie<T> {
 }
 
 // Returns a trie of these records. It's faster than inserting each, since it hashes a node only
-// once.
+// once, and its time is in proportion to the keys' total size, whatever their order.
 pub fn Trie.of(records: [T]) -> Trie<T> {
   claim every query: Query {
     result.holds(query.path) == any record in records { path_of(record) == query.path }
@@ -102,13 +102,34 @@ pub fn Trie.of(records: [T]) -> Trie<T> {
   claim result.size <= records.size and (result.size == records.size) == has_no_repeats(records)
   claim result.has_only_keys()
 
-  var cursor = Cursor(none), size: Size = 0
-  for record in records {
-    if cursor.add(path_of(record)) { size += 1 }
+  // Adding a path copies the rest of the one that it parts from, so many short paths could each
+  // copy one long one. So a path only goes in at once if a copy for each record would cost no more
+  // than a few times all the paths so far. The others go in last, shortest first.
+  var cursor = Cursor(none), size: Size = 0, nibbles_seen: i128 = 0, waiting = List<Waiting>()
+  for at, record in records {
+    path = path_of(record)
+    nibbles_seen += path.size
+    if i128(path.size) * records.size > copies_allowed * nibbles_seen {
+      waiting.push(Waiting { at, path_size: path.size })
+    } else if cursor.add(path) {
+      size += 1
+    }
+  }
+
+  waiting.sort_by_int(long => long.path_size)
+  for long in waiting {
+    if cursor.add(path_of(records[long.at])) { size += 1 }
   }
 
   Trie { tree: cursor.finish(), size }
 }
+
+// If all keys are of one size, one record in this many waits.
+const copies_allowed = 16
+
+// A record's position. Its path is worked out again, since keeping them all could take far more
+// memory than the trie does.
+data Waiting { at: Size, path_size: Size }
 
 // Adds a record, and returns false if it was already there.
 pub fn Trie.insert(edit self, record: T) -> Bool {
