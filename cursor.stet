@@ -105,7 +105,7 @@ fn Cursor.follow(edit self, path: [Nibble]) {
   claim every query: Query { @holds(query.path) == (old self).holds(query.path) }
   claim @leaf_count() == (old self).leaf_count()
 
-  shared = path.common_prefix(@trail).size
+  shared = nibbles.shared_size(path, @trail)
   while @trail.size > shared { @up() }
   while @here is some(node) and Visit { node, rest: path[@trail.size..] }.next() is not none {
     @down(path[@trail.size])

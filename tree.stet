@@ -159,7 +159,7 @@ fn first_difference(a: [Nibble], b: [Nibble]) -> Size {
   claim result < a.size and result < b.size and a[..result] == b[..result]
   claim a[result] != b[result]
 
-  at = a.common_prefix(b).size
+  at = nibbles.shared_size(a, b)
   if at == a.size or at == b.size { paths_overlap() }
   at
 }
