@@ -94,6 +94,11 @@ pub fn Cursor.add(edit self, path: [Nibble]) -> Bool {
   @follow(path)
   rest = path[@trail.size..]
   if has(@here, rest) { return false }
+  proof if @here is some(node) and node.overlaps(rest) {
+    other = Query { path: @trail + outer_path(node, false) }
+    prove (old self).holds(other.path) and nest(other.path, path)
+  }
+
   @here = with_path(@here.take(), rest)
   true
 }
@@ -106,8 +111,21 @@ fn Cursor.follow(edit self, path: [Nibble]) {
   claim @leaf_count() == (old self).leaf_count()
 
   shared = nibbles.shared_size(path, @trail)
-  while @trail.size > shared { @up() }
+  while @trail.size > shared {
+    invariant @trail.is_prefix_of(old @trail)
+    invariant every query: Query { @holds(query.path) == (old self).holds(query.path) }
+    invariant @leaf_count() == (old self).leaf_count()
+    decreases @above.size
+
+    @up()
+  }
+
   while @here is some(node) and Visit { node, rest: path[@trail.size..] }.next() is not none {
+    invariant @trail.is_prefix_of(path)
+    invariant every query: Query { @holds(query.path) == (old self).holds(query.path) }
+    invariant @leaf_count() == (old self).leaf_count()
+    decreases path.size - @trail.size
+
     @down(path[@trail.size])
   }
 }

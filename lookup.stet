@@ -76,11 +76,14 @@ pub spec fn is_proof_along(shown: LookupProof, top: Tree, prefix: [Nibble]) -> B
 }
 
 pub fn proof_along(top: Tree, prefix: [Nibble]) -> LookupProof {
+  proved require tree.is_hashed(top)
+
   claim is_proof_along(result, top, prefix)
 
   some(node) = top else return LookupProof { steps: [:empty] }
   var visit = Visit { node, rest: prefix }, steps = List<Step>()
   while not visit.node.stem().starts_with(visit.rest) {
+    invariant visit.node.is_hashed()
     invariant steps + steps_above(visit.node, visit.rest) == steps_above(node, prefix)
     invariant identical(landing(visit.node, visit.rest), landing(node, prefix))
     decreases visit.rest.size
@@ -132,6 +135,8 @@ pub spec fn accepts(root: Digest, shown: LookupProof, prefix: [Nibble], listed: 
 // Fails unless the proof shows that `listed` has just the root's paths that start with the prefix.
 pub fn check(root: Digest, shown: LookupProof, prefix: [Nibble], listed: Tree)
     fails LookupRejection {
+  proved require tree.is_hashed(listed)
+
   claim succeeds == accepts(root, shown, prefix, listed)
 
   if listed is some(top) and not top.stem().starts_with(prefix) { fail :record_doesnt_match }

@@ -6,6 +6,7 @@ pub module
 import bytes { Bytes }
 import codec
 import json { Json }
+import ./batch { Batch }
 import ./canonical
 import ./keyed
 import ./lookup
@@ -102,34 +103,28 @@ pub fn Trie.of(records: [T]) -> Trie<T> {
   claim result.size <= records.size and (result.size == records.size) == has_no_repeats(records)
   claim result.has_only_keys()
 
-  // Adding a path copies the rest of the one that it parts from, so many short paths could each
-  // copy one long one. So a path only goes in at once if a copy for each record would cost no more
-  // than a few times all the paths so far. The others go in last, shortest first.
-  var cursor = Cursor(none), size: Size = 0, nibbles_seen: i128 = 0, waiting = List<Waiting>()
+  var listed = Batch(records.size)
   for at, record in records {
+    invariant listed.count == records.size and has_paths_of(listed.offered, records[..at])
+
     path = path_of(record)
-    nibbles_seen += path.size
-    if i128(path.size) * records.size > copies_allowed * nibbles_seen {
-      waiting.push(Waiting { at, path_size: path.size })
-    } else if cursor.add(path) {
-      size += 1
-    }
+    proof overlap.a_key_never_overlaps(record, path)
+    listed.offer(at, path)
   }
 
-  waiting.sort_by_int(long => long.path_size)
-  for long in waiting {
-    if cursor.add(path_of(records[long.at])) { size += 1 }
+  listed.sort_waiting()
+  while listed.next_waiting() is some(at) {
+    invariant has_paths_of(listed.offered, records)
+    decreases listed.waiting_count()
+
+    path = path_of(records[at])
+    proof overlap.a_key_never_overlaps(records[at], path)
+    listed.add_waiting(path)
   }
 
-  Trie { tree: cursor.finish(), size }
+  (top, size) = listed.finish()
+  Trie { tree: top, size }
 }
-
-// If all keys are of one size, one record in this many waits.
-const copies_allowed = 16
-
-// A record's position. Its path is worked out again, since keeping them all could take far more
-// memory than the trie does.
-data Waiting { at: Size, path_size: Size }
 
 // Adds a record, and returns false if it was already there.
 pub fn Trie.insert(edit self, record: T) -> Bool {
@@ -143,6 +138,7 @@ pub fn Trie.insert(edit self, record: T) -> Bool {
 
   path = path_of(record)
   if tree.has(@tree, path) { return false }
+  proof overlap.a_key_never_overlaps(record, path)
   var cursor = Cursor(@tree.take())
   _ = cursor.add(path)
   @tree = cursor.finish()
@@ -277,6 +273,14 @@ internal fn path_of<T: Keyed>(record: T) -> List<Nibble> {
   claim overlap.is_path_of(result, record)
 
   nibbles.split(keyed.key(record))
+}
+
+spec fn has_paths_of<T: Keyed>(paths: [List<Nibble>], records: [T]) -> Bool {
+  paths.size == records.size and every at, path in paths {
+    path_of(records[at]) returns _
+      and path == path_of(records[at])
+      and overlap.is_path_of(path, records[at])
+  }
 }
 
 internal spec fn has_no_repeats<T: Keyed>(records: [T]) -> Bool {

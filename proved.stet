@@ -477,7 +477,7 @@ pub proof fn a_list_is_read_with_just_its_own_root_and_question(
 // `never panics` can't have a condition, so it lets `paths_overlap` off, and the next claim says
 // that it isn't called.
 pub fn building_never_panics(records: [Sample]) {
-  claim never panics except [tree.paths_overlap, "deep recursion"]
+  claim never panics except [tree.paths_overlap]
   claim tree.paths_overlap never called
 
   prove every record in records { overlap.stands_apart(record) } by {
@@ -491,7 +491,7 @@ pub fn an_insert_never_panics(edit trie: Trie<Sample>, record: Sample) {
   require trie.size < 1 << 56
   proved require trie.has_only_keys()
 
-  claim never panics except [tree.paths_overlap, "deep recursion"]
+  claim never panics except [tree.paths_overlap]
   claim tree.paths_overlap never called
 
   proof key_laws.no_key_starts_another(record)
@@ -505,7 +505,7 @@ pub fn a_removal_never_panics(edit trie: Trie<Sample>, record: Sample) {
 }
 
 pub fn answering_never_panics(trie: Trie<Sample>, record: Sample) {
-  claim never panics except ["deep recursion"]
+  claim never panics
 
   _ = (trie.has(record), trie.root(), trie.proof_for(record))
 }
@@ -527,7 +527,7 @@ pub fn verifying_never_panics(
 }
 
 pub fn looking_up_never_panics(trie: Trie<Sample>, id: u64, name: Text) {
-  claim never panics except ["deep recursion"]
+  claim never panics
 
   _ = trie.lookup_proof(Question<Sample>.of(id, name))
 }

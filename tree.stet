@@ -4,6 +4,7 @@
 part cursor
 
 import ./nibbles { Nibble }
+import ./proofs/uniqueness { outer_path }
 import ./step { Digest, Step, hash, hash_of }
 
 // A set of paths, which is none if it's empty.
@@ -293,18 +294,25 @@ pub spec fn digest_in(slot: Tree) -> Digest? {
 }
 
 pub fn root_digest(tree: Tree) -> Digest {
+  proved require is_hashed(tree)
+
   claim result == hash_of(top_step_of(tree))
 
   if tree is some(top) { top.digest() } else { hash(Step.empty) }
 }
 
 fn Node.digest(self) -> Digest {
+  proved require @is_hashed()
+
   claim result == hash_of(step_of(@shape))
+  claim never panics
 
   @cached else panic("a node is hashed before its digest is read")
 }
 
 pub fn Node.step(self) -> Step {
+  proved require has_hashed_children(@shape)
+
   claim result == step_of(@shape)
 
   match @shape {
@@ -328,6 +336,7 @@ pub spec fn Node.after(self, depth: Int) -> Node {
 
 pub fn Node.digest_after(self, depth: Int) -> Digest {
   require 0 <= depth <= @stem().size
+  proved require @is_hashed()
 
   claim result == hash_of(step_of(@after(depth).shape))
 
@@ -368,11 +377,14 @@ pub spec fn route(tree: Tree, path: [Nibble]) -> List<Step> {
 
 // Returns the steps from the root to where the path ends or diverges.
 pub fn steps_along(tree: Tree, path: [Nibble]) -> List<Step> {
+  proved require is_hashed(tree)
+
   claim result == route(tree, path)
 
   some(top) = tree else return [:empty]
   var visit = Visit { node: top, rest: path }, steps: List<Step> = [top.step()]
   while visit.next() is some(next) {
+    invariant visit.node.is_hashed()
     invariant steps + visit.node.steps_below(visit.rest) == route(tree, path)
     decreases visit.rest.size
 

@@ -24,10 +24,32 @@ pub spec fn stands_apart<T: Keyed>(record: T) -> Bool {
   every other: T { not keys_nest(record, other) }
 }
 
+pub spec fn is_key<T: Keyed>(path: [Nibble]) -> Bool {
+  any record: T { is_path_of(path, record) }
+}
+
 pub spec fn has_only_keys<T: Keyed>(top: Tree) -> Bool {
   every query: Query {
-    if tree.holds(top, query.path) {
-      any record: T { is_path_of(query.path, record) }
+    if tree.holds(top, query.path) { is_key<T>(query.path) }
+  }
+}
+
+pub proof fn a_key_never_overlaps<T: Keyed>(record: T, path: [Nibble]) {
+  claim if stands_apart(record) and is_path_of(path, record) {
+    every query: Query {
+      if is_key<T>(query.path) { not tree.nest(query.path, path) }
+    }
+  }
+
+  if stands_apart(record) and is_path_of(path, record) {
+    prove every query: Query {
+      if is_key<T>(query.path) { not tree.nest(query.path, path) }
+    } by {
+      prove every other: T {
+        if is_path_of(query.path, other) and tree.nest(query.path, path) {
+          keys_nest(record, other)
+        }
+      }
     }
   }
 }
