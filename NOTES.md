@@ -18,7 +18,7 @@
 12. Every key, root and proof is byte for byte as in earlier versions.
 13. A lookup verifies against my set's root exactly when its list is the set's matching records, each once. The true list always does with my trie's proof, and no other does with any proof, short of finding a SHA-256 collision.
 14. Whatever root I'm given, a verified lookup never contradicts another, or a verified inclusion or exclusion, short of finding a SHA-256 collision.
-15. If my program builds, each of its questions has just the types of a record's or a tuple's leading fields, in order.
+15. If my program builds, each of its questions has just the types of a record's or a tuple's leading fields, in order, and finds just the records whose leading fields equal its values. For a field with its own condition, the type that the condition is written on counts too.
 16. Of records that don't match, a lookup proof shows only hashes and extensions' runs, and the rest of one key if nothing matches and the question's path ends at that key's leaf.
 17. A removal takes out that record and no other.
 18. No list runs my verifier out of stack by the way its keys branch, and none is refused for its depth.
@@ -37,7 +37,8 @@
 - Text is keyed by its bytes, as `==` compares it, so two Unicode spellings of one name are two records.
 - If a record's path runs out at a branch, which takes a made-up root or another type's, its gap is an empty slot.
 - A gap's depth counts the nibbles that the proof shows to match. At an extension that includes the matching part of its run, and at a leaf it stops where the leaf starts.
-- A question has at least one value. A Str counts as a Text, so that a literal can be given, but a refined or distinct type doesn't count as the type beneath it.
+- A question has at least one value. A Str counts as a Text, so that a literal can be given, but a named refined or distinct type doesn't count as the type beneath it.
+- A field with its own condition takes a value of the type that the condition is written on, or one from that same field of a record. The two make the same question. A value from another field that has its own condition is refused, even if the conditions are alike.
 - A Box, a Frozen or a refined or distinct type is looked up by the fields of the record inside, unless it has a canonical form. A number, a text or a collection has no fields to look up.
 - Two questions are the same if they have as many values, and those have the same keys. So a list that was verified for the handle "ADA" can be read with "ada".
 - A lookup proof stops above the first node whose records all match, and shows no leaf as a step. The verifier rejects one that goes further, or that has the rest of a key that it doesn't need.

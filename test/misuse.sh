@@ -293,6 +293,16 @@ type Lent { id: Int }
 Lent is patricia.Keyed { may read }
 Lent is patricia.Canonical { fn canonical(self) -> Bool { @id > 0 } }
 
+// Each of these fields has a condition of its own, and so a type that has no name.
+data Deed { lot: u32 where it > 0, owner: Text where not it.is_empty() }
+data Lease { lot: u32 where it > 0 }
+data Stake { share: Share where it > 0 }
+data Plot { lot: LotId where it != LotId(0) }
+const deed = Deed { lot: 17, owner: "Ada" }
+
+type Lot = u32 where it > 0
+data Parcel { lot: Lot }
+
 // This has the name of one of the package's types.
 data Gap { depth: u8 }
 
@@ -308,6 +318,10 @@ Account|17
 (Str, u8)|"Ada".lower_ascii()
 (Status, Handle, u8)|Status.vacant, Handle { text: "Ada" }
 (Share, LotId)|Share(1), LotId(17)
+Deed|u32(17), "Ada"
+Deed|deed.lot, deed.owner
+Stake|Share(0)
+Plot|LotId(17)
 END
 
 while IFS='|' read -r record values; do
@@ -329,6 +343,27 @@ Account|u64(17)
 (List<u16>, u8)|[u8(1)].list()
 (patricia.Gap, u8)|Gap { depth: 1 }
 Box<Title>|u16(17)
+Deed|u64(17)
+Deed|17
+Deed|Lot(17)
+Deed|LotId(17)
+Title|deed.lot
+Lease|deed.lot
+Parcel|u32(17)
+Parcel|deed.lot
+Stake|u8(1)
+Plot|u32(17)
+(LotId, u8)|u32(17)
+(Box<u32>, u8)|u32(17)
+END
+
+# The condition is on the Deed's field, and not on the Slot's.
+refused "Asking by a plain value for a field of another field's type" \
+    'just the types of the leading fields' <<'END'
+data Deed { lot: u32 where it > 0 }
+data Slot<T> { lot: T }
+fn ask<T: patricia.Keyed>(_lot: T) { _ = patricia.Question<Slot<T>>.of(u32(17)) }
+fn main() { ask(Deed { lot: 17 }.lot) }
 END
 
 while IFS='|' read -r record values; do
