@@ -21,9 +21,16 @@ pub trait Keyed reads {
   // such as a List, since only a value can say whether that ends.
   internal repeated_form(edit _passed: Set<Text>) -> Str? uses nothing { none }
 
-  // The full names of the fields' types, if a key is just those fields' keys in order.
-  internal field_types() -> List<Text>? uses nothing { none }
+  // The fields' types, if a key is just those fields' keys in order.
+  internal field_types() -> List<FieldType>? uses nothing { none }
+
+  // The full name of the type that a wrapper has the key of.
+  internal type_beneath() -> Text? uses nothing { none }
 }
+
+// The full names of a field's type, and of the one that its declaration gives. They differ if the
+// field has its own `where`, which makes it a refined type that no code can name.
+pub data FieldType { exact: Text, written: Text }
 
 pub fn key<T: Keyed>(record: T) -> List<u8> {
   var out = List<u8>()
@@ -172,18 +179,31 @@ every record of Keyed is Keyed {
     for part in Self { self[part].put_key(edit out) }
   }
 
-  fn field_types() -> List<Text>? { part_types<Self>() }
+  fn field_types() -> List<FieldType>? {
+    (record_name, _) = Self.facts.full_name.cut('<')
+    var fields = List<FieldType>()
+    for part<F> in Self {
+      // A field's own refined type is named as in "Title~lot", before any arguments.
+      exact = name_of<F>()
+      is_its_own = exact.cut('<').0 == "{record_name}~{part.name}"
+      beneath = if is_its_own { F.type_beneath() } else { none }
+      fields.push(FieldType { exact, written: beneath else exact })
+    }
+
+    fields
+  }
+}
+
+pub fn part_types<R: record of Keyed>() -> List<Text> {
+  var names = List<Text>()
+  for _<F> in R { names.push(name_of<F>()) }
+  names
 }
 
 // A Str is named as a Text, since that's how a literal is passed, and the two have the same keys.
-pub fn part_types<R: record of Keyed>() -> List<Text> {
-  var names = List<Text>()
-  for _<F> in R {
-    name = name_in<Named<F>>()
-    names.push(if name == name_in<Named<Str>>() { name_in<Named<Text>>() } else { name })
-  }
-
-  names
+fn name_of<T: Keyed>() -> Text {
+  name = name_in<Named<T>>()
+  if name == name_in<Named<Str>>() { name_in<Named<Text>>() } else { name }
 }
 
 // Only a type with a shape can be asked its full name, but that includes its arguments' names.
@@ -251,8 +271,13 @@ every wrapper of Keyed is Keyed {
     none
   }
 
-  fn field_types() -> List<Text>? {
+  fn field_types() -> List<FieldType>? {
     for _<F> in Self { return F.field_types() }
+    none
+  }
+
+  fn type_beneath() -> Text? {
+    for _<F> in Self { return name_of<F>() }
     none
   }
 }

@@ -2,7 +2,7 @@
 // order, so the records that match are those whose keys start with the values' keys.
 
 import type_parts { Refused }
-import ./keyed { Keyed }
+import ./keyed { FieldType, Keyed }
 import ./nibbles { Nibble }
 
 // `count` tells two questions apart where one has a further value whose key is empty.
@@ -11,7 +11,8 @@ pub type Question<T: Keyed> { internal readonly path: List<Nibble>, count: Size 
 Question is Equal
 
 // Asks for the records whose first fields have these values. The build is refused unless the values
-// have just those fields' types.
+// have just those fields' types. A field with its own `where` also takes the type that it's written
+// on, whether or not the value meets it.
 pub fn Question.of<T: Keyed, A: record of Keyed>(..values: A) -> Question<T> {
   _ = is_askable<T, A>  // Naming the constant has the build work it out.
   var bytes = List<u8>()
@@ -33,11 +34,21 @@ fn check_question<T: Keyed, A: record of Keyed>() -> Bool {
   }
 
   values = keyed.part_types<A>()
-  if values.is_empty() or not fields.starts_with(values) {
+  if not are_leading(values, fields) {
+    written = fields.map(field => field.written)
     fail Refused {
       message: "A question's values have to have just the types of the leading fields, in order. "
-        + "The values are ({values.join(", ")}), and the fields are ({fields.join(", ")}).",
+        + "The values are ({values.join(", ")}), and the fields are ({written.join(", ")}).",
     }
+  }
+
+  true
+}
+
+fn are_leading(values: [Text], fields: [FieldType]) -> Bool {
+  if not 1 <= values.size <= fields.size { return false }
+  for at, value in values {
+    if value != fields[at].exact and value != fields[at].written { return false }
   }
 
   true
