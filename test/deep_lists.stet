@@ -1,5 +1,5 @@
-// Checks lists whose keys make a very deep trie. test/wasm.sh runs this as Wasm, which has far less
-// stack than a native program.
+// Checks lists whose keys make a very deep trie. test/wasm.sh runs this as Wasm too, which has far
+// less stack than a native program.
 
 import patricia { LookupProof, LookupRejection, Question, Root }
 
