@@ -136,6 +136,7 @@ fn Cursor.down(edit self, nibble: Nibble) {
 
   claim every query: Query { @holds(query.path) == (old self).holds(query.path) }
   claim @leaf_count() == (old self).leaf_count()
+  claim if not is_hashed(@here) { @moves_left() < (old self).moves_left() }
 
   node = @here.take() else panic("there's a node to go down from")
   Node { shape, .. } = take node.value
@@ -169,6 +170,7 @@ fn Cursor.up(edit self) {
 
   claim every query: Query { @holds(query.path) == (old self).holds(query.path) }
   claim @leaf_count() == (old self).leaf_count()
+  claim if is_hashed(old @here) { @moves_left() < (old self).moves_left() }
 
   parent = @above.pop() else panic("there's a parent to go up to")
   child = @here.take() else panic("a parent has a child")
@@ -191,11 +193,13 @@ pub fn Cursor.finish(take self) -> Tree {
   claim is_hashed(result)
   claim every query: Query { holds(result, query.path) == (old self).holds(query.path) }
   claim leaf_count(result) == (old self).leaf_count()
+  claim terminates
 
   var cursor = take self
   while edit cursor.here is some(node) {
     invariant every query: Query { cursor.holds(query.path) == (old self).holds(query.path) }
     invariant cursor.leaf_count() == (old self).leaf_count()
+    decreases cursor.moves_left()
 
     if node.way_to_unhashed_child() is some(nibble) {
       cursor.down(nibble)
@@ -208,6 +212,34 @@ pub fn Cursor.finish(take self) -> Tree {
   }
 
   take cursor.here
+}
+
+// `finish` goes down to each unhashed node once, and up from it once.
+spec fn Cursor.moves_left(self) -> Int {
+  @above.sum(parent => parent.moves_left())
+    + if @here is some(node) { node.moves_below() } else { 0 }
+}
+
+spec fn Parent.moves_left(self) -> Int {
+  claim result >= 1
+
+  1 + if self is :branch(others, _) { others.sum(slot => moves_into(slot)) } else { 0 }
+}
+
+spec fn moves_into(slot: Tree) -> Int {
+  claim result >= 0
+
+  if slot is some(node) and not node.is_hashed() { 2 + node.moves_below() } else { 0 }
+}
+
+spec fn Node.moves_below(self) -> Int {
+  claim result >= 0
+
+  match @shape {
+    :leaf(_) => 0
+    :extension(_, child) => if child.is_hashed() { 0 } else { 2 + child.moves_below() }
+    :branch(children) => children.sum(slot => moves_into(slot))
+  }
 }
 
 fn Node.way_to_unhashed_child(self) -> Nibble? {

@@ -536,6 +536,7 @@ pub fn looking_up_never_panics(trie: Trie<Sample>, id: u64, name: Text) {
 pub fn verifying_a_lookup_never_panics(root: Root<Sample>, answer: Answer<Sample>) {
   claim never panics except [tree.paths_overlap]
   claim tree.paths_overlap never called
+  claim terminates
 
   prove every record in answer.records { overlap.stands_apart(record) } by {
     key_laws.no_key_starts_another(record)
