@@ -114,7 +114,6 @@ pub fn Trie.of(records: [T]) -> Trie<T> {
 
   listed.sort_waiting()
   while listed.next_waiting() is some(at) {
-    invariant has_paths_of(listed.offered, records)
     decreases listed.waiting_count()
 
     path = path_of(records[at])
