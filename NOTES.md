@@ -1,7 +1,7 @@
 # Notes
 
 ## Open questions about the spec
-- Is it all right that a removal sometimes moves a node? The ticket on removal says that the other nodes stay where they are, and that the record's gap is the empty slot where its leaf was. If the leaf's branch has only one other child, that would leave a branch of one child, against SPEC.md and rules 2, 3 and 5: the root wouldn't be the set's, and verifiers would reject every proof through that branch. So there the rules win, and the branch is merged into its other child. None of the ticket's cases has such a branch.
+None.
 
 ## Rules that must always hold
 1. Two records have the same key exactly when they're equal, with all NaNs counting as one value.
@@ -11,7 +11,7 @@
 5. No extension node has an empty path, and no branch node has fewer than two children.
 6. If I'm handed a verified value, the package checked a proof of that record, or of that question and list, against that root.
 7. Whatever root I'm given, nobody can show me one record both present and absent under it, short of finding a SHA-256 collision.
-8. No record makes an insert or a removal panic, and no proof makes the verifier panic, short of running out of stack or memory.
+8. No record makes an insert or a removal panic, and no proof makes the verifier panic, short of running out of memory. Only a removal, or the key of one deeply nested record, may run out of stack.
 9. A root or a proof that has been handed out is still read, and still verifies, in later versions.
 10. If my program builds, no record's key goes round from form to form for ever with nothing between them.
 11. I can read nothing out of a verified value, neither its record, its gap nor its list, except with the root that it was checked against. A lookup's list takes its question too.

@@ -56,7 +56,18 @@ demo/main.stet is a longer example. Build it with `stet build demo/main.stet -o 
 | `root.found(question, verified)` | Returns the list in the order that it was checked, or none if it was verified against another root or for another question. |
 | `key(record)` | Returns a record's canonical key. |
 
-A trie of a million short records takes about 2 seconds and under 300 MB to build, and a proof from it is under 3 KB as bytes.
+**Time and memory depend on the records' shape,** and not just on their number. A branch has 16 slots however few children it has, so records that part two at a time cost more. These figures are for `Trie.of` with a million records, in a native build on one machine. The memory is the process's peak, counting the input list.
+
+| The million records | Time | Memory |
+|-|-|-|
+| Titles of `{ lot: u32, owner: Text }`, with consecutive lots and one short name | 0.4 s | 205 MB |
+| Titles with scattered lots, and names such as "Owner 123456" | 1.5 s | 285 MB |
+| Titles with consecutive lots, two to a lot | 0.7 s | 370 MB |
+| Lists of 20 Bools | 6 s | 530 MB |
+
+A proof from any of those three tries of titles is under 3 KB as bytes.
+
+`Trie.of` and `verify_lookup` take time roughly in proportion to the keys' total size, whatever the records and their order. A record whose Sets, Maps or Deques hold each other has its key copied once for each level, which about doubled its time at 60 levels.
 
 ## Lookups
 A proof that Ada holds lot 17 doesn't rule out a second holder. A lookup does, and it can show that a lot has no holder. A root that's already published serves for it.
@@ -88,11 +99,11 @@ fn main() {
 
 A question gives values for the first field of a record or a tuple, or the first two, and so on, as in `Question<Title>.of(u32(17), "Bob")`. A record matches if each of those fields has the same key as its value. So a text matches whole, and never by its start.
 
-**The values need just the fields' types,** or the build is refused, since a question of another type would wrongly find nobody. So write `u32(17)`, as a bare `17` is an Int. A Str counts as a Text, but not inside a tuple or a list. A lookup in a variant, or in a type that has a canonical form, is refused too, though a field may be either. A refined or distinct type, a Box or a Frozen is asked by the fields of the record inside.
+**The values need just the fields' types,** or the build is refused, since a question of another type would wrongly find nobody. So write `u32(17)`, as a bare `17` is an Int. A Str counts as a Text, but not inside a tuple or a list. A field with its own condition, such as `lot: u32 where it > 0`, takes the type that the condition is written on, or a value from that field of a record. A value that fails the condition is allowed, and matches nothing. A field of a named refined or distinct type needs that type. A lookup in a variant, or in a type that has a canonical form, is refused too, though a field may be either. A refined or distinct type, a Box or a Frozen is asked by the fields of the record inside.
 
 The list may be empty, and in any order. One with a record that doesn't match is rejected as `record_doesnt_match`, and one with a repeat as `repeated_record`. One that leaves a match out, or adds one, is `wrong_list`.
 
-Neither a proof's size nor the time to make it grows with the number of matches, and checking a list takes about as long as building a trie of it. Among a million records, the proof for 100,000 matches is about 400 bytes, and they're checked in under a second.
+Neither a proof's size nor the time to make it grows with the number of matches, and checking a list takes about as long as building a trie of it. Among a million records of a u8 and a u32, the proof for 100,000 matches is about 400 bytes, and they're checked in under a second. Every list gets its verdict, however deep a trie its keys make.
 
 ## Removing a record
 When a lot is sold, take out the seller's title and insert the buyer's. The new root, proofs and lookups are ready as soon as each call returns.
@@ -123,7 +134,7 @@ A removal leaves the root that the other records would have had without it. The 
 
 **A removal doesn't revoke a proof.** The seller's old one still verifies against the old root, so a verifier who wants today's holder needs today's root.
 
-A removal takes about as long as an insert, which is 5 to 10 microseconds among a million short records. Either one hashes a neighbor's key again if it moves that neighbor's leaf, so it's slower beside a very large record.
+A removal takes about as long as an insert, which is 5 to 10 microseconds among the million titles with scattered lots. Either one copies and hashes a neighbor's key again if it moves that neighbor's leaf, so it's slower beside a very large record.
 
 ## Before you publish a root
 - **Both sides need the same record type.** A key has no field names or type name. If you add, reorder or resize a field, or reorder a variant's cases, a present record can be shown absent from an older root. Publish the type with the root.
@@ -210,13 +221,15 @@ The next three hold even under a made-up root, though under one a record may hav
 - A verified lookup gives back the list that was checked, in its order, and only with its own root and question.
 - A root is read back from the text that it prints as.
 - Verifying a proof of inclusion or exclusion always ends, and never panics.
-- `Trie.of`, `insert`, `remove`, `has`, `root`, `proof_for` and `verify_lookup` never panic, short of running out of stack or memory, or of a trie having 2^56 records. Nor does `lookup_proof` for a question of the first two fields. For other questions that's only tested.
+- Verifying a lookup always ends, and never panics. No list runs it out of stack by the way its keys branch.
+- `Trie.of`, `insert`, `has`, `root` and `proof_for` never panic, short of a trie having 2^56 records. Nor does `lookup_proof` for a question of the first two fields. For other questions that's only tested.
+- `remove` never panics, short of running out of stack. None of these laws covers running out of memory.
 
 **Refused when your program is built.** These are tested, and not proved: test/misuse.sh tries each from a program that imports the package.
 - Making, changing or decoding a verified value outside the package, or reading its record, its gap or its list without a root.
 - A key that's written by hand, a skipped field or a record's own `equals`. A type with a canonical form is keyed by that form, whatever it says.
 - The key of a type whose canonical forms lead straight back to it.
-- A question that doesn't have the types of a record's leading fields.
+- A question that doesn't have the types of a record's leading fields, or those that their own conditions are written on.
 
 **Only tested:**
 - That the bytes of keys and the hashes are as described above, against known values and a plain model.
@@ -225,11 +238,15 @@ The next three hold even under a made-up root, though under one a record may hav
 - The exact size of a trie from `Trie.of`, what a `Rejection`, a `LookupRejection` and the other gaps say, and which texts are refused as roots.
 - That a lookup proof which is damaged, or has steps to spare, is rejected even with the true list.
 - What a lookup proof shows of other records, its size, and the time to make it and to check it.
-- That a query doesn't hash a large record again, since digests are cached. That a cached digest is right is proved. A small query can still get a large proof: one that shows a long run which two records share, or a lookup proof that shows another record's key.
+- That the time to build a trie or to check a list follows its keys' size. test/crafted.stet times lists that were made to be slow.
+- That a Wasm build checks a list whose trie is 6,000 deep, in test/wasm.sh.
+- That a plain value for a field with its own condition matches just the records whose field equals it.
+- That a query doesn't hash a large record again, since digests are cached. That each node has one, and that it's right, is proved. A small query can still get a large proof: one that shows a long run which two records share, or a lookup proof that shows another record's key.
 - Keys from a canonical form of your own, on a few examples. Nothing checks that your form agrees with your `equals`, or that one which holds its own type ends.
 
 **Checked as it runs:**
-- A call panics if it runs out of stack, and whoever sends a lookup's list chooses how deep `verify_lookup` goes. A native program handles a trie 60,000 nodes deep, made from 900 MB of keys that were chosen for it. A Wasm build under Node runs out at about 2,500, which takes under 4 MB.
+- A call panics if it runs out of stack, and two things can go that deep. One is the key of a single deeply nested record, which includes a record in a lookup's list. The other is `remove`, which goes as deep as the record's leaf. A native program removes a record that's 60,000 nodes down, and a Wasm build under Node runs out at about 3,000.
+- **A thread with a small stack reaches either limit much sooner.** In a Python thread with a 256 KB stack, `remove` ran out 2,000 nodes down, which takes 2 MB of keys that were chosen for it.
 - At other types than the sample, an insert, or the check of a lookup's list, would panic if one key were the start of another. The key format rules that out.
 
 **Assumed:** that nobody can find a SHA-256 collision, and that std's SHA-256 is right.
