@@ -1,11 +1,4 @@
-import codec
-
-fn hex_key<T: Keyed>(record: T) -> Text { codec.hex(keyed.key(record)) }
-
-fn keys_agree<T: Keyed + Equal>(a: T, b: T) -> Bool {
-  (first, second) = (keyed.key(a), keyed.key(b))
-  if a == b { first == second } else { not first.starts_with(second) }
-}
+import ./tests/helpers/keys { hex_key, keys_agree }
 
 type Usd = Decimal(2)
 

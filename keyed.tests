@@ -1,6 +1,4 @@
-import codec
-
-fn hex_key<T: Keyed>(record: T) -> Text { codec.hex(key(record)) }
+import ./tests/helpers/keys { hex_key, keys_agree }
 
 data Parcel { lot: u16, owner: Text, area: u32 }
 type Status = vacant | leased(Text, u8) | sold
@@ -42,10 +40,6 @@ test "moving the boundary between two fields changes the key" {
 
 type Outline = item(u8) | group(List<Outline>)
 data Mixed { parcel: Parcel?, status: Status, outline: Outline, pair: [Percent; 2], id: LotId }
-
-fn keys_agree<T: Keyed + Equal>(a: T, b: T) -> Bool {
-  if a == b { key(a) == key(b) } else { not key(a).starts_with(key(b)) }
-}
 
 test "unequal records' keys differ, and neither starts with the other" (a: Mixed, b: Mixed) {
   expect keys_agree(a, b)

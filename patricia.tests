@@ -1,4 +1,5 @@
 import random
+import ./tests/helpers/subsets { subset_of }
 
 // With so few values, random records often share a prefix, or are equal.
 type Small = u8 where it <= 1 or it == 16 or it == 17
@@ -90,8 +91,7 @@ test "a record's proof verifies as the right kind only" (entries: List<Entry>, o
 
 test "in every set of five keys, no record's proof says anything false of another" {
   keys = [u16(0x0000), 0x0001, 0x0010, 0x0100, 0x1000]
-  members = each(0..32)
-  records = List.filled_by(5, at => at).filter(at => (members >> at) & 1 == 1).map(at => keys[at])
+  records = subset_of(keys, each(0..32))
   trie = Trie.of(records)
   for source in keys {
     steps = steps_of(trie.proof_for(source))

@@ -1,10 +1,5 @@
-import codec
 import ./patricia { Trie }
-import ./tests/trees
-
-fn path_from(hex: Str) -> List<Nibble> { nibbles.split(codec.from_hex(hex) else panic("not hex")) }
-
-fn tree_of(hex_keys: [Str]) -> Tree { trees.tree_of(hex_keys.map(path_from)) }
+import ./tests/helpers/trees { hex_path, hex_tree }
 
 fn hex_of(path: [Nibble]) -> Text { path.map(nibble => Int(nibble).hex(1)).join("") }
 
@@ -25,7 +20,7 @@ fn drawing(node: Node) -> Text {
 }
 
 fn drawn(hex_keys: [Str]) -> Text {
-  if tree_of(hex_keys) is some(top) { drawing(top) } else { "" }
+  if hex_tree(hex_keys) is some(top) { drawing(top) } else { "" }
 }
 
 test "a leaf is split at its first, a middle or its last nibble" {
@@ -43,7 +38,7 @@ test "an extension is split at its first, a middle or its last nibble" {
 }
 
 fn drawn_without(gone: Str, hex_keys: [Str]) -> Text {
-  if without_path(tree_of(hex_keys), path_from(gone)) is some(top) { drawing(top) } else { "" }
+  if without_path(hex_tree(hex_keys), hex_path(gone)) is some(top) { drawing(top) } else { "" }
 }
 
 test "a leaf is taken out and nothing moves, if its branch keeps two children" {
@@ -71,7 +66,7 @@ test "taking out a path that isn't there leaves the tree as it was" {
 }
 
 test "a path that stops early or runs on isn't in the tree" {
-  tree = tree_of(["abcd", "abc1"])
+  tree = hex_tree(["abcd", "abc1"])
   expect has(tree, [10, 11, 12, 13])
   expect not has(tree, []) and not has(tree, [10, 11]) and not has(tree, [10, 11, 12])
   expect not has(tree, [10, 11, 12, 13, 0])
@@ -91,7 +86,7 @@ fn hashed(take top: Box<Node>) -> Box<Node> { Cursor(top).finish() else panic("i
 
 // A missed digest would be a panic, and one that was dropped needlessly would be hashed again.
 test "every digest is cached, and an insert drops only those on its path" {
-  var top = tree_of(["abcd", "abc1", "a000"]) else panic("it has three keys")
+  var top = hex_tree(["abcd", "abc1", "a000"]) else panic("it has three keys")
   expect uncached_count(top) == 0
 
   var cursor = Cursor(top)
@@ -104,7 +99,7 @@ test "every digest is cached, and an insert drops only those on its path" {
 }
 
 test "a removal drops only the digests on its path, and those of a leaf that moves" {
-  var top = tree_of(["abcd", "ab1d", "a000", "af00", "a100"]) else panic("it has five keys")
+  var top = hex_tree(["abcd", "ab1d", "a000", "af00", "a100"]) else panic("it has five keys")
   for (gone, dropped) in [
     ("a100", 2),  // The top extension and its branch.
     ("af00", 2),
@@ -112,7 +107,7 @@ test "a removal drops only the digests on its path, and those of a leaf that mov
     ("ab1d", 2),  // The last leaf's two.
   ] {
     top = hashed(top)
-    top = without_path(top, path_from(gone)) else panic("abcd is left")
+    top = without_path(top, hex_path(gone)) else panic("abcd is left")
     expect uncached_count(top) == dropped
   }
 }

@@ -1,58 +1,56 @@
 import ./lookup { LookupProof }
-import ./nibbles
-import ./tests/trees { tree_of }
+import ./tests/helpers/subsets { subset_of }
+import ./tests/helpers/trees { hex_path, hex_tree, tree_of }
 import ./tree { Tree }
 
-fn path_of(key: u16) -> List<Nibble> { nibbles.split(key.be_bytes()) }
-
 // An extension for a, a branch, and under its b another extension, a branch and two leaves.
-fn sample() -> Tree { tree_of([u16(0xabcd), 0xabc1, 0xa000].map(path_of)) }
+fn sample() -> Tree { hex_tree(["abcd", "abc1", "a000"]) }
 
-fn steps_for(key: u16) -> List<Step> { tree.steps_along(sample(), path_of(key)) }
+fn steps_for(hex: Str) -> List<Step> { tree.steps_along(sample(), hex_path(hex)) }
 
-fn gap_in(steps: [Step], key: u16) -> Gap? {
-  find_gap(tree.root_digest(sample()), steps, path_of(key))
+fn gap_in(steps: [Step], hex: Str) -> Gap? {
+  find_gap(tree.root_digest(sample()), steps, hex_path(hex))
 }
 
-fn gap_for(key: u16) -> Gap? { gap_in(steps_for(key), key) }
+fn gap_for(hex: Str) -> Gap? { gap_in(steps_for(hex), hex) }
 
 test "a proof shows where an absent path ends or diverges" {
-  expect gap_for(each(u16(0xabcd), 0xabc1, 0xa000)) is none
-  expect gap_for(0x1234) == Gap { obstacle: :other_extension, depth: 0 }
-  expect gap_for(0xa100) == Gap { obstacle: :empty_slot, depth: 1 }
-  expect gap_for(0xa001) == Gap { obstacle: :other_leaf, depth: 2 }
-  expect gap_for(0xab00) == Gap { obstacle: :other_extension, depth: 2 }
-  expect gap_for(0xabc0) == Gap { obstacle: :empty_slot, depth: 3 }
+  expect gap_for(each("abcd", "abc1", "a000")) is none
+  expect gap_for("1234") == Gap { obstacle: :other_extension, depth: 0 }
+  expect gap_for("a100") == Gap { obstacle: :empty_slot, depth: 1 }
+  expect gap_for("a001") == Gap { obstacle: :other_leaf, depth: 2 }
+  expect gap_for("ab00") == Gap { obstacle: :other_extension, depth: 2 }
+  expect gap_for("abc0") == Gap { obstacle: :empty_slot, depth: 3 }
   expect find_gap(tree.root_digest(none), tree.steps_along(none, []), [])
     == Gap { obstacle: :empty_trie, depth: 0 }
 }
 
 test "a gap's depth includes the part of an extension that matches" {
-  pair = tree_of([path_of(0xabcd), path_of(0xabc1)])
-  path = path_of(0xab00)
+  pair = hex_tree(["abcd", "abc1"])
+  path = hex_path("ab00")
   expect find_gap(tree.root_digest(pair), tree.steps_along(pair, path), path)
     == Gap { obstacle: :other_extension, depth: 2 }
 }
 
 test "an inclusion proof that's cut short doesn't pass for an exclusion proof" {
-  steps = steps_for(0xabcd)
+  steps = steps_for("abcd")
   expect steps.size == 5
-  expect gap_in(steps[..each(0..5)], 0xabcd) fails :too_few_steps
+  expect gap_in(steps[..each(0..5)], "abcd") fails :too_few_steps
 }
 
 test "a proof with a step added, dropped or replaced is rejected" {
-  steps = steps_for(0xabcd)
+  steps = steps_for("abcd")
   at = each(0..4)
-  expect gap_in(steps + [Step.empty], 0xabcd) fails :too_many_steps
-  expect gap_in(steps[..at] + steps[at + 1..], 0xabcd) fails :wrong_hash
-  expect gap_in(steps[..at] + [Step.empty], 0xabcd) fails :wrong_hash
+  expect gap_in(steps + [Step.empty], "abcd") fails :too_many_steps
+  expect gap_in(steps[..at] + steps[at + 1..], "abcd") fails :wrong_hash
+  expect gap_in(steps[..at] + [Step.empty], "abcd") fails :wrong_hash
 }
 
 test "a child can't be hidden from a branch" {
-  :branch(digests) = steps_for(0xa000)[1] else panic("the second step is a branch")
+  :branch(digests) = steps_for("a000")[1] else panic("the second step is a branch")
   var forged = copy digests
   forged.swap(0, 1)
-  expect gap_in([steps_for(0xa000)[0], :branch(forged)], 0xa000) fails :wrong_hash
+  expect gap_in([steps_for("a000")[0], :branch(forged)], "a000") fails :wrong_hash
 }
 
 test "a node that no trie has is rejected, even under a root that was made for it" {
@@ -184,7 +182,7 @@ test "under a made-up root, no lookup contradicts another, or a proof of one pat
   }
 
   for members in 0..16 {
-    list = paths.filter(path => (members >> (2 * Int(path[0]) + Int(path[1]))) & 1 == 1)
+    list = subset_of(paths, members)
     listed = tree_of(list)
     for prefix in prefixes {
       if not proofs.any(shown => passes_lookup(root, shown, prefix, listed)) { continue }

@@ -3,6 +3,7 @@
 import bytes
 import json
 import patricia { Canonical, Keyed, LookupProof, Question, Root, Trie }
+import ./helpers/subsets { subset_of }
 
 data Title { lot: u32, owner: Text }
 
@@ -169,10 +170,6 @@ test "the records that a plain filter finds verify, and not with one more or les
       if not list.is_empty() { expect not accepts(trie.root(), asked, list[1..], shown) }
     }
   }
-}
-
-fn subset_of<T: Copy>(items: [T], members: Int) -> List<T> {
-  List.filled_by(items.size, at => at).filter(at => (members >> at) & 1 == 1).map(at => items[at])
 }
 
 test "in every set of five pairs, no proof passes a wrong list, and only one passes the right one" {

@@ -3,6 +3,7 @@
 
 import patricia { Gap, Question, Trie }
 import sha256
+import ./helpers/subsets { subset_of }
 import ./lookups { confirm }
 
 fn count_of(count: Size) -> List<u8> { copy u64(count).be_bytes()[..] }
@@ -72,8 +73,7 @@ fn plain_gap(paths: [Text], absent: Str) -> Gap {
 
 test "in every set of six keys, each absent record's gap is where its path leaves the others" {
   keys = [u16(0x0000), 0x0001, 0x0010, 0x0111, 0x0112, 0x1000]
-  members = each(0..64)
-  records = List.filled_by(6, at => at).filter(at => (members >> at) & 1 == 1).map(at => keys[at])
+  records = subset_of(keys, each(0..64))
   trie = Trie.of(records)
   for absent in keys.list() + [0x0002, 0x0100, 0x1001, 0xffff] {
     if records.has(absent) { continue }
@@ -115,8 +115,7 @@ test "after any inserts and removals, a trie has a plain Set's records, root and
 
 test "in every set of seven keys, each removal leaves the others' root, proofs and gap" {
   keys = [u16(0x0000), 0x0001, 0x0010, 0x0111, 0x0112, 0x0113, 0x1000]
-  members = each(0..128)
-  records = List.filled_by(7, at => at).filter(at => (members >> at) & 1 == 1).map(at => keys[at])
+  records = subset_of(keys, each(0..128))
   for gone in keys {
     var trie = Trie.of(records)
     expect trie.remove(gone) == records.has(gone)
