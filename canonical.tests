@@ -1,4 +1,5 @@
 import ./tests/helpers/keys { hex_key, keys_agree }
+import ./tests/helpers/records { Handle }
 
 type Usd = Decimal(2)
 
@@ -138,24 +139,14 @@ test "floats have equal keys when they're equal, or both NaN" (a: F64, b: F64, c
   expect (hex_key(c) == hex_key(d)) == (c == d or (c.is_nan() and d.is_nan()))
 }
 
-type Handle { text: Text }
-
-Handle is Equal {
-  fn equals(self, other: Self) -> Bool { @text.lower_ascii() == other.text.lower_ascii() }
-}
-
-Handle is Canonical {
-  fn canonical(self) -> Text { @text.lower_ascii() }
-}
-
 test "a type with its own equality is keyed by its canonical form" (a: Handle, b: Handle) {
-  expect hex_key(Handle { text: "Ada" }) == hex_key(Handle { text: "aDA" })
+  expect hex_key(Handle("Ada")) == hex_key(Handle("aDA"))
   expect keys_agree(a, b)
 }
 
 data Title { lot: u32, agent: Handle? }
 
 test "a form gives the key of the field that it's in" {
-  expect hex_key(Title { lot: 18, agent: Handle { text: "Ada" } })
+  expect hex_key(Title { lot: 18, agent: Handle("Ada") })
     == "00000012000000010000000000000003616461"
 }

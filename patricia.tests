@@ -1,9 +1,8 @@
 import random
+import ./tests/helpers/records { Entry }
 import ./tests/helpers/subsets { subset_of }
-
-// With so few values, random records often share a prefix, or are equal.
-type Small = u8 where it <= 1 or it == 16 or it == 17
-data Entry { shelf: Small, labels: List<Bool>, slot: Small }
+import ./tests/helpers/titles { Title, ada, grace }
+import ./tests/helpers/verifying { absence_from }
 
 test "a trie has the same records as a plain Set" (entries: List<Entry>, other: Entry) {
   var trie = Trie<Entry>.new(), model = Set<Entry>()
@@ -137,33 +136,24 @@ test "a record or a gap can only be read with the root that it was checked again
   expect other_root.gap(absent) is none
 }
 
-data Title { lot: u32, owner: Text }
-
-fn registry() -> Trie<Title> {
-  Trie.of([Title { lot: 17, owner: "Ada" }, Title { lot: 18, owner: "Grace" }])
-}
-
-fn absence_from(trie: Trie<Title>, title: Title) -> Excluded<Title> {
-  :exclusion(exclusion) = trie.proof_for(title) else panic("the title is absent")
-  trie.root().verify_exclusion(title, exclusion)
-}
+fn ada_and_grace() -> Trie<Title> { Trie.of([ada, grace]) }
 
 test "a published root gives the gaps that were verified against it" {
   root = Root<Title>.read("747088cf8f8d60d4dd579375901958ba6e356f1fbfca9f8c0137d1e66892a425")
     else panic("that's a root")
 
-  expect registry().root() == root
-  expect root.gap(absence_from(registry(), Title { lot: 19, owner: "Ada" }))
+  expect ada_and_grace().root() == root
+  expect root.gap(absence_from(ada_and_grace(), Title { lot: 19, owner: "Ada" }))
     == Gap { obstacle: :empty_slot, depth: 7 }
-  expect root.gap(absence_from(registry(), Title { lot: 17, owner: "Bob" }))
+  expect root.gap(absence_from(ada_and_grace(), Title { lot: 17, owner: "Bob" }))
     == Gap { obstacle: :other_leaf, depth: 8 }
 }
 
 test "an exclusion from someone's empty trie doesn't make a registry look empty" {
   empty = Trie<Title>.new()
-  absent = absence_from(empty, Title { lot: 17, owner: "Ada" })
+  absent = absence_from(empty, ada)
   expect empty.root().gap(absent) == Gap { obstacle: :empty_trie, depth: 0 }
-  expect registry().root().gap(absent) is none
+  expect ada_and_grace().root().gap(absent) is none
 }
 
 data Reply is Json, Bytes { root: Root<Entry>, answer: Proof }

@@ -1,4 +1,5 @@
 import ./canonical { Canonical }
+import ./tests/helpers/titles { Title }
 
 // With so few values, two random deeds often agree on their leading fields.
 type Letter = u8 where it <= 1
@@ -42,7 +43,6 @@ test "a field may be a variant or a tuple" {
   expect corner.matches(((1, 2), 3)) and not corner.matches(((1, 3), 2))
 }
 
-data Title { lot: u32, owner: Text }
 type Signed = Title where not it.owner.is_empty()
 
 test "a wrapper is asked by the fields of the record inside" {

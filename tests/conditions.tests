@@ -1,34 +1,35 @@
 // Lookups by a field that has a condition of its own.
 
 import patricia { Canonical, Keyed, Question, Trie }
-import ./lookups { confirm }
+import ./helpers/verifying { confirm }
 
-data Title { lot: u32 where it > 0, owner: Text where not it.is_empty() }
+data Deed { lot: u32 where it > 0, owner: Text where not it.is_empty() }
 
-const ada = Title { lot: 17, owner: "Ada" }
-const bob = Title { lot: 17, owner: "Bob" }
-const grace = Title { lot: 18, owner: "Grace" }
+const ada = Deed { lot: 17, owner: "Ada" }
+const bob = Deed { lot: 17, owner: "Bob" }
+const grace = Deed { lot: 18, owner: "Grace" }
 
-fn registry() -> Trie<Title> { Trie.of([ada, bob, grace]) }
+fn three_deeds() -> Trie<Deed> { Trie.of([ada, bob, grace]) }
 
 test "a field takes a value of the type that its condition is written on" {
-  expect "{registry().root()}" == "f9ae40d756194030bd56edc7a3238a8efc71ab4e737867658434b27b27bac68a"
-  confirm(registry(), Question<Title>.of(u32(17)), [ada, bob])
-  confirm(registry(), Question<Title>.of(u32(17), "Bob"), [bob])
+  expect "{three_deeds().root()}"
+    == "f9ae40d756194030bd56edc7a3238a8efc71ab4e737867658434b27b27bac68a"
+  confirm(three_deeds(), Question<Deed>.of(u32(17)), [ada, bob])
+  confirm(three_deeds(), Question<Deed>.of(u32(17), "Bob"), [bob])
 }
 
 test "a value that fails the condition matches nothing" {
-  confirm(registry(), Question<Title>.of(u32(0)), [])
-  confirm(registry(), Question<Title>.of(u32(17), ""), [])
+  confirm(three_deeds(), Question<Deed>.of(u32(0)), [])
+  confirm(three_deeds(), Question<Deed>.of(u32(17), ""), [])
 }
 
 test "a value from a record's field makes the same question as a plain one" {
-  plain = Question<Title>.of(u32(17))
-  root = registry().root()
-  verified = root.verify_lookup(plain, [ada, bob], registry().lookup_proof(plain))
-  expect root.found(Question<Title>.of(ada.lot), verified) == [ada, bob].list()
-  confirm(registry(), Question<Title>.of(bob.lot, "Bob"), [bob])
-  confirm(registry(), Question<Title>.of(u32(17), bob.owner), [bob])
+  plain = Question<Deed>.of(u32(17))
+  root = three_deeds().root()
+  verified = root.verify_lookup(plain, [ada, bob], three_deeds().lookup_proof(plain))
+  expect root.found(Question<Deed>.of(ada.lot), verified) == [ada, bob].list()
+  confirm(three_deeds(), Question<Deed>.of(bob.lot, "Bob"), [bob])
+  confirm(three_deeds(), Question<Deed>.of(u32(17), bob.owner), [bob])
 }
 
 // ## Against a plain comparison
@@ -125,5 +126,5 @@ test "so it is in a generic record, a lent one and a wrapped one" {
   expect Question<Shelf<u16>>.of([u16(7)].list()).matches(shelf)
   expect Question<Shelf<u16>>.of(shelf.items).matches(shelf)
   expect Question<Account>.of(17).matches(Account { id: 17 })
-  expect Question<Frozen<Title>>.of(u32(17)).matches(Frozen.of(ada))
+  expect Question<Frozen<Deed>>.of(u32(17)).matches(Frozen.of(ada))
 }

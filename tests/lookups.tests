@@ -2,71 +2,54 @@
 
 import bytes
 import json
-import patricia { Canonical, Keyed, LookupProof, Question, Root, Trie }
+import patricia { Keyed, LookupProof, Question, Root, Trie }
+import ./helpers/records { Entry, Handle, Licence, licence }
 import ./helpers/subsets { subset_of }
-
-data Title { lot: u32, owner: Text }
-
-const ada = Title { lot: 17, owner: "Ada" }
-const bob = Title { lot: 17, owner: "Bob" }
-const grace = Title { lot: 18, owner: "Grace" }
-const edsger = Title { lot: 4096, owner: "Edsger" }
-
-fn registry() -> Trie<Title> { Trie.of([ada, bob, grace, edsger]) }
-fn lot(number: u32) -> Question<Title> { Question<Title>.of(number) }
-
-fn published() -> Root<Title> {
-  Root<Title>.read("3e16df39dbd5d584f0cc7e88ef052a94cb86e16c10cf0040cef8fe1e0accbfb8")
-    else panic("that's a root")
-}
-
-// Verifies a list with the trie's own proof, and expects to be given it back.
-pub fn confirm<T: Keyed + Copy + Equal>(trie: Trie<T>, asked: Question<T>, records: List<T>) {
-  verified = trie.root().verify_lookup(asked, records, trie.lookup_proof(asked))
-  expect trie.root().found(asked, verified) == records
-}
+import ./helpers/titles { Title, ada, bob, edsger, grace, lot, root_of_four, the_four }
+import ./helpers/verifying { confirm }
 
 test "a lot's holders verify in either order, by a proof that was sent as JSON or as bytes" {
-  made = registry().lookup_proof(lot(17))
+  made = the_four().lookup_proof(lot(17))
   shown = each(
     json.try_decode<LookupProof>(json.encode(made)),
     bytes.try_decode<LookupProof>(bytes.encode(made)),
   ) else panic("it was just written")
 
   holders = each([ada, bob].list(), [bob, ada].list())
-  expect published().found(lot(17), published().verify_lookup(lot(17), holders, shown)) == holders
+  expect root_of_four().found(lot(17), root_of_four().verify_lookup(lot(17), holders, shown))
+    == holders
 }
 
 test "the proof for lot 17 shows no more of any key than its lot" {
-  shown = registry().lookup_proof(lot(17))
+  shown = the_four().lookup_proof(lot(17))
   expect shown.other_leaf is none
   expect shown.steps is [:extension([0, 0, 0, 0], _), :branch(_), :extension([0, 1], _), :branch(_)]
 }
 
 test "a question may have one match, and may give every field" {
-  confirm(registry(), lot(18), [grace])
-  confirm(registry(), Question<Title>.of(u32(17), "Bob"), [bob])
-  confirm(registry(), Question<Title>.of(u32(17), "Mallory"), [])
+  confirm(the_four(), lot(18), [grace])
+  confirm(the_four(), Question<Title>.of(u32(17), "Bob"), [bob])
+  confirm(the_four(), Question<Title>.of(u32(17), "Mallory"), [])
 }
 
 test "a list that's short, or has a stranger, a repeat or another lot, is rejected" {
   mallory = Title { lot: 17, owner: "Mallory" }
-  expect confirm(registry(), lot(17), []) fails :wrong_list
-  expect confirm(registry(), lot(17), [ada]) fails :wrong_list
-  expect confirm(registry(), lot(17), [ada, bob, mallory]) fails :wrong_list
-  expect confirm(registry(), lot(17), [ada, bob, ada]) fails :repeated_record
-  expect confirm(registry(), lot(17), [ada, bob, grace]) fails :record_doesnt_match
+  expect confirm(the_four(), lot(17), []) fails :wrong_list
+  expect confirm(the_four(), lot(17), [ada]) fails :wrong_list
+  expect confirm(the_four(), lot(17), [ada, bob, mallory]) fails :wrong_list
+  expect confirm(the_four(), lot(17), [ada, bob, ada]) fails :repeated_record
+  expect confirm(the_four(), lot(17), [ada, bob, grace]) fails :record_doesnt_match
 }
 
 test "the empty list verifies wherever the path leaves the trie, and no other list does" {
-  expect registry().lookup_proof(lot(19)).steps.last() is some(:branch(_))
-  expect registry().lookup_proof(lot(256)).steps.last() is some(:extension(_, _))
-  expect registry().lookup_proof(lot(4097)).other_leaf is not none
+  expect the_four().lookup_proof(lot(19)).steps.last() is some(:branch(_))
+  expect the_four().lookup_proof(lot(256)).steps.last() is some(:extension(_, _))
+  expect the_four().lookup_proof(lot(4097)).other_leaf is not none
 
   (trie, number) = each(
-    (registry(), u32(19)),
-    (registry(), u32(256)),
-    (registry(), u32(4097)),
+    (the_four(), u32(19)),
+    (the_four(), u32(256)),
+    (the_four(), u32(4097)),
     (Trie<Title>.new(), u32(17)),
   )
 
@@ -76,15 +59,15 @@ test "the empty list verifies wherever the path leaves the trie, and no other li
 }
 
 test "a leaf that one question misses can't be passed off as missed by its own" {
-  shown = registry().lookup_proof(lot(4097))
-  expect published().verify_lookup(lot(4096), [], shown) fails :wrong_list
+  shown = the_four().lookup_proof(lot(4097))
+  expect root_of_four().verify_lookup(lot(4096), [], shown) fails :wrong_list
 }
 
 test "a list can only be read with the root and the question that it was checked for" {
-  nobody = published().verify_lookup(lot(19), [], registry().lookup_proof(lot(19)))
-  expect published().found(lot(19), nobody) is some([])
-  expect published().found(lot(17), nobody) is none
-  expect published().found(Question<Title>.of(u32(19), "Ada"), nobody) is none
+  nobody = root_of_four().verify_lookup(lot(19), [], the_four().lookup_proof(lot(19)))
+  expect root_of_four().found(lot(19), nobody) is some([])
+  expect root_of_four().found(lot(17), nobody) is none
+  expect root_of_four().found(Question<Title>.of(u32(19), "Ada"), nobody) is none
   expect Trie<Title>.new().root().found(lot(19), nobody) is none
 }
 
@@ -104,23 +87,9 @@ test "a district is matched whole" {
   expect confirm(trie, Question<Deed>.of("North"), deeds) fails :record_doesnt_match
 }
 
-pub type Handle { text: Text }
-
-Handle is Equal {
-  fn equals(self, other: Self) -> Bool { @text.lower_ascii() == other.text.lower_ascii() }
-}
-
-pub Handle is Canonical {
-  fn canonical(self) -> Text { @text.lower_ascii() }
-}
-
-pub data Licence { handle: Handle, year: u16 }
-
-pub fn licence(text: Str, year: u16) -> Licence { Licence { handle: Handle { text }, year } }
-
 test "a handle matches, and repeats, whatever its case" {
   licences = [licence("Ada", 2025), licence("ada", 2026)].list()
-  asked = Question<Licence>.of(Handle { text: "ADA" })
+  asked = Question<Licence>.of(Handle("ADA"))
   confirm(Trie.of(licences), asked, licences)
   expect confirm(Trie.of(licences), asked, licences + [licence("ADA", 2025)]) fails :repeated_record
 }
@@ -145,10 +114,6 @@ fn accepts<T: Keyed + Copy>(
   _ = root.verify_lookup(asked, list, shown) catch _ { return false }
   true
 }
-
-// With so few values, random records often share their leading fields, or are equal.
-type Small = u8 where it <= 1 or it == 16 or it == 17
-data Entry { shelf: Small, labels: List<Bool>, slot: Small }
 
 test "the records that a plain filter finds verify, and not with one more or less" (
   entries: List<Entry>,
@@ -213,38 +178,38 @@ fn answer_for(number: u32) -> List<Title> {
 
 test "a proof with any one bit flipped is unreadable or rejected" {
   number = each(u32(17), 18, 19, 256, 4097)
-  sent = bytes.encode(registry().lookup_proof(lot(number)))
+  sent = bytes.encode(the_four().lookup_proof(lot(number)))
   for bit in 0..8 * sent.size {
     var damaged = copy sent
     damaged[bit / 8] ^= 1 << (bit % 8)
     shown = bytes.try_decode<LookupProof>(damaged) else continue
-    expect not accepts(published(), lot(number), answer_for(number), shown)
+    expect not accepts(root_of_four(), lot(number), answer_for(number), shown)
   }
 }
 
 test "a proof that goes on down to a match is rejected, whatever the list" {
   title = each(ada, grace, edsger)
-  :inclusion(inclusion) = registry().proof_for(title) else panic("it's registered")
-  needed = registry().lookup_proof(lot(title.lot)).steps.size
+  :inclusion(inclusion) = the_four().proof_for(title) else panic("it's registered")
+  needed = the_four().lookup_proof(lot(title.lot)).steps.size
   for count in needed + 1..=inclusion.steps.size {
     shown = LookupProof { steps: inclusion.steps[..count] }
     for list in [answer_for(title.lot), []] {
-      expect published().verify_lookup(lot(title.lot), list, shown) fails :too_many_steps
+      expect root_of_four().verify_lookup(lot(title.lot), list, shown) fails :too_many_steps
     }
   }
 }
 
 test "a proof of no match with a step or a leaf to spare is rejected" {
   asked = lot(each(u32(19), 256))
-  steps = registry().lookup_proof(asked).steps
+  steps = the_four().lookup_proof(asked).steps
   spare = each(LookupProof { steps: steps + [steps[0]] }, LookupProof { steps, other_leaf: [1] })
-  expect published().verify_lookup(asked, [], spare) fails :too_many_steps
+  expect root_of_four().verify_lookup(asked, [], spare) fails :too_many_steps
 }
 
 test "a leaf's hash alone doesn't show that it's no match" {
   :exclusion(exclusion) =
-    registry().proof_for(Title { lot: 4096, owner: "Ada" }) else panic("it isn't registered")
+    the_four().proof_for(Title { lot: 4096, owner: "Ada" }) else panic("it isn't registered")
 
   shown = LookupProof { steps: exclusion.steps }
-  expect published().verify_lookup(lot(each(u32(4096), 4097)), [], shown) fails :too_many_steps
+  expect root_of_four().verify_lookup(lot(each(u32(4096), 4097)), [], shown) fails :too_many_steps
 }

@@ -4,7 +4,7 @@
 import patricia { Gap, Question, Trie }
 import sha256
 import ./helpers/subsets { subset_of }
-import ./lookups { confirm }
+import ./helpers/verifying { confirm, confirm_included, verified_gap }
 
 fn count_of(count: Size) -> List<u8> { copy u64(count).be_bytes()[..] }
 fn case_of(position: u32) -> List<u8> { copy position.be_bytes()[..] }
@@ -77,8 +77,7 @@ test "in every set of six keys, each absent record's gap is where its path leave
   trie = Trie.of(records)
   for absent in keys.list() + [0x0002, 0x0100, 0x1001, 0xffff] {
     if records.has(absent) { continue }
-    :exclusion(exclusion) = trie.proof_for(absent) else panic("it isn't in the set")
-    expect trie.root().gap(trie.root().verify_exclusion(absent, exclusion))
+    expect verified_gap(trie, absent)
       == plain_gap(records.map(record => Int(record).hex(4)), Int(absent).hex(4))
   }
 }
@@ -123,13 +122,9 @@ test "in every set of seven keys, each removal leaves the others' root, proofs a
     expect trie.size == left.size
     expect trie.root().digest[..] == plain_root(left.map(record => record.be_bytes().list()))
 
-    :exclusion(exclusion) = trie.proof_for(gone) else panic("it was removed")
-    expect trie.root().gap(trie.root().verify_exclusion(gone, exclusion))
+    expect verified_gap(trie, gone)
       == plain_gap(left.map(record => Int(record).hex(4)), Int(gone).hex(4))
 
-    for record in left {
-      :inclusion(inclusion) = trie.proof_for(record) else panic("it wasn't removed")
-      expect trie.root().verify_inclusion(record, inclusion) succeeds
-    }
+    for record in left { confirm_included(trie, record) }
   }
 }

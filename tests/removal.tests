@@ -1,42 +1,30 @@
 // Removal, as a program that imports the package does it.
 
-import patricia { Gap, Question, Trie }
-import ./lookups { confirm, licence }
+import patricia { Gap, Trie }
+import ./helpers/records { licence }
+import ./helpers/titles { Title, ada, bob, grace, lot }
+import ./helpers/verifying { confirm, confirm_included, verified_gap }
 
-data Title { lot: u32, owner: Text }
-
-const ada = Title { lot: 17, owner: "Ada" }
-const grace = Title { lot: 18, owner: "Grace" }
-const edsger = Title { lot: 19, owner: "Edsger" }
+const seller = Title { lot: 19, owner: "Edsger" }
 const root_of_three = "6384a6ad05daf67dedd256dbc6492573b8859d2ba5c7657184fbd1b9b598e519"
 
-fn registry() -> Trie<Title> { Trie.of([ada, grace, edsger]) }
-fn lot(number: u32) -> Question<Title> { Question<Title>.of(number) }
-
-fn confirm_included(trie: Trie<Title>, title: Title) {
-  :inclusion(inclusion) = trie.proof_for(title) else panic("the title is present")
-  expect trie.root().included(trie.root().verify_inclusion(title, inclusion)) == title
-}
-
-fn verified_gap(trie: Trie<Title>, title: Title) -> Gap? {
-  :exclusion(exclusion) = trie.proof_for(title) else panic("the title is absent")
-  trie.root().gap(trie.root().verify_exclusion(title, exclusion))
-}
+// Their lots differ only in the last nibble, so their leaves share a branch.
+fn three_neighbors() -> Trie<Title> { Trie.of([ada, grace, seller]) }
 
 test "a removed title leaves an empty slot, and the others are still included" {
-  var trie = registry()
-  expect trie.remove(edsger)
+  var trie = three_neighbors()
+  expect trie.remove(seller)
   expect trie.size == 2
   expect "{trie.root()}" == "747088cf8f8d60d4dd579375901958ba6e356f1fbfca9f8c0137d1e66892a425"
-  expect verified_gap(trie, edsger) == Gap { obstacle: :empty_slot, depth: 7 }
+  expect verified_gap(trie, seller) == Gap { obstacle: :empty_slot, depth: 7 }
   confirm_included(trie, ada)
   confirm_included(trie, grace)
-  expect not trie.remove(edsger)
+  expect not trie.remove(seller)
 }
 
 test "removing a title that isn't there changes nothing" {
   stranger = each(Title { lot: 17, owner: "Bob" }, Title { lot: 4096, owner: "Ada" })
-  var trie = registry()
+  var trie = three_neighbors()
   expect not trie.remove(stranger)
   expect trie.size == 3 and "{trie.root()}" == root_of_three
 }
@@ -48,20 +36,20 @@ test "nothing is removed from an empty trie" (title: Title) {
 }
 
 test "a proof from before a removal verifies against its own root only, and the title can return" {
-  var trie = registry()
+  var trie = three_neighbors()
   handed_out = trie.root()
-  :inclusion(inclusion) = trie.proof_for(edsger) else panic("it's registered")
-  expect trie.remove(edsger)
-  expect handed_out.verify_inclusion(edsger, inclusion) succeeds
-  expect trie.root().verify_inclusion(edsger, inclusion) fails :wrong_hash
+  :inclusion(inclusion) = trie.proof_for(seller) else panic("it's registered")
+  expect trie.remove(seller)
+  expect handed_out.verify_inclusion(seller, inclusion) succeeds
+  expect trie.root().verify_inclusion(seller, inclusion) fails :wrong_hash
 
-  expect trie.insert(edsger)
+  expect trie.insert(seller)
   expect trie.size == 3 and "{trie.root()}" == root_of_three
 }
 
 test "a lot that's sold has no holder, and then just its buyer" {
-  var trie = registry()
-  expect trie.remove(edsger)
+  var trie = three_neighbors()
+  expect trie.remove(seller)
   confirm(trie, lot(19), [])
 
   alan = Title { lot: 19, owner: "Alan" }
@@ -71,7 +59,6 @@ test "a lot that's sold has no holder, and then just its buyer" {
 }
 
 test "a shared lot keeps its other holders" {
-  bob = Title { lot: 17, owner: "Bob" }
   eve = Title { lot: 17, owner: "Eve" }
   var trie = Trie.of([ada, bob, eve, grace])
   expect trie.remove(bob)
@@ -115,8 +102,8 @@ test "a record whose key is empty, or that isn't equal to itself, can be removed
 }
 
 test "a removal leaves a copy of the trie as it was" {
-  before = registry()
+  before = three_neighbors()
   var after = copy before
-  expect after.remove(edsger)
-  expect before.has(edsger) and "{before.root()}" == root_of_three
+  expect after.remove(seller)
+  expect before.has(seller) and "{before.root()}" == root_of_three
 }
