@@ -2,12 +2,7 @@
 
 import patricia { Keyed, LookupProof, Question, Trie }
 import random
-
-fn time_of(work: fn()) -> Duration {
-  started = Clock.monotonic()
-  work()
-  Clock.monotonic() - started
-}
+import ./helpers/timing { quickest_of, time_of }
 
 fn shuffled<T: Copy>(records: [T], seed: Int) -> List<T> {
   var mixed = copy records, rng = random.new(seed)
@@ -109,10 +104,6 @@ fn draw_notes(edit rng: random.Rng) -> List<Note> {
   small[..split] + large + small[split..] + small[..rng.below(2) * rng.below(small.size)]
 }
 
-fn quickest_of_three(work: fn()) -> Duration {
-  min(time_of(work), min(time_of(work), time_of(work)))
-}
-
 // The yardstick is notes of the same sizes whose keys part at once, so that each is just hashed.
 fn check_time_follows_size(seed: Int) {
   var rng = random.new(seed)
@@ -120,14 +111,14 @@ fn check_time_follows_size(seed: Int) {
   plain =
     notes.map(note => Note { ..note, label: List.filled_by(label_size, _ => u8(rng.below(256))) })
 
-  allowed = quickest_of_three(() => { _ = Trie.of(plain) }) * 5
+  allowed = quickest_of(3, () => { _ = Trie.of(plain) }) * 5
   trie = Trie.of(notes)
-  if quickest_of_three(() => { _ = Trie.of(notes) }) > allowed {
+  if quickest_of(3, () => { _ = Trie.of(notes) }) > allowed {
     panic("list {seed} is slow to build")
   }
 
   asked = Question<Note>.of(u8(1))
-  checking = quickest_of_three(() => {
+  checking = quickest_of(3, () => {
     _ = trie.root().verify_lookup(asked, notes, trie.lookup_proof(asked)) catch e {
       if e is not :repeated_record { panic("list {seed} is rejected: {e}") }
       if trie.size == notes.size { panic("list {seed} has no repeat") }

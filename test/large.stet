@@ -2,11 +2,13 @@
 
 import bytes
 import patricia { Keyed, Question, Trie }
+import ./helpers/timing { quickest_of, time_of }
 
-data Title { lot: u64, owner: Text }
+// Scattered lots are u64s, and the known root of a million consecutive ones is for u32s.
+data Title<Lot> { lot: Lot, owner: Text }
 
 // The multiplier scatters the lots over all 64 bits.
-fn title(number: Int) -> Title {
+fn title(number: Int) -> Title<u64> {
   Title { lot: u64(number) *% 0x9e37_79b9_7f4a_7c15, owner: "Owner {number}" }
 }
 
@@ -39,32 +41,21 @@ fn check<T: Keyed + Copy>(records: [T], absent: T) {
   }
 }
 
-fn quickest_of(tries: Size, work: fn()) -> Duration {
-  times = List.filled_by(tries, _ => {
-    started = Clock.monotonic()
-    work()
-    Clock.monotonic() - started
-  })
-
-  times.min() else panic("there was a try")
-}
-
 // Once a trie is built, no call about a small record may read a large one, wherever that is. One
 // that did would take a good part of the time that the trie took to build.
 fn check_small_queries_stay_quick(large_lots: [u64]) {
-  small = Title { lot: 0x1000, owner: "Ada" }
+  small = Title<u64> { lot: 0x1000, owner: "Ada" }
   var records = large_lots.map(lot => Title { lot, owner: "x".repeat(2_000_000) })
   records.push(small)
-  started = Clock.monotonic()
-  var trie = Trie.of(records)
-  build_time = Clock.monotonic() - started
+  var trie = Trie<Title<u64>>.new()
+  build_time = time_of(() => { trie = Trie.of(records) })
 
   // The paths end at each large leaf, beside one, within an extension and at the small leaf.
   for lot in large_lots + [0x3, 0x200, 0x1000, 1 << 60] {
     query = Title { lot, owner: "Ada" }
     quickest = quickest_of(10, () => {
       _ = (trie.has(query), trie.root(), trie.proof_for(query), trie.insert(small))
-      _ = trie.lookup_proof(Question<Title>.of(lot))
+      _ = trie.lookup_proof(Question<Title<u64>>.of(lot))
     })
 
     if quickest > build_time / 20 { panic("a small query is slow at lot {lot}") }
@@ -109,39 +100,43 @@ fn check_a_deep_lookup() {
     .verify_lookup(asked, records.filter(record => record.0 == 1), trie.lookup_proof(asked))
 }
 
-data Deed { lot: u32, owner: Text }
-
 fn check_removals_from_a_million() {
-  deeds = List.filled_by(1_000_000, lot => Deed { lot: u32(lot), owner: "Ada" })
-  sold = deeds.filter(deed => deed.lot % 16 == 0)
-  var trie = Trie.of(deeds)
+  titles = List.filled_by(1_000_000, lot => Title { lot: u32(lot), owner: "Ada" })
+  sold = titles.filter(record => record.lot % 16 == 0)
+  var trie = Trie.of(titles)
   full = trie.root()
 
-  started = Clock.monotonic()
-  for deed in sold {
-    before = trie.root()
-    if not trie.remove(deed) or trie.root() == before { panic("lot {deed.lot} wasn't removed") }
-  }
+  removing = time_of(() => {
+    for record in sold {
+      before = trie.root()
+      if not trie.remove(record) or trie.root() == before {
+        panic("lot {record.lot} wasn't removed")
+      }
+    }
+  })
 
-  removed = Clock.monotonic()
   if trie.size != 937_500 { panic("the size is wrong after the removals") }
   if "{trie.root()}" != "b95c29d84e91f6b954a396d3a3455b1d0c186ee535c0e2e7a93859b10eaac508" {
     panic("the root is wrong after the removals")
   }
 
-  for deed in sold { _ = trie.insert(deed) }
-  if removed - started > (Clock.monotonic() - removed) * 5 { panic("a removal is slow") }
+  inserting = time_of(() => {
+    for record in sold { _ = trie.insert(record) }
+  })
+
+  if removing > inserting * 5 { panic("a removal is slow") }
   if trie.root() != full { panic("putting the records back gave another root") }
 }
 
 // The large leaves don't move, whether their branch stays or is lifted, so they mustn't be hashed.
 fn check_a_small_removal_stays_quick() {
-  started = Clock.monotonic()
-  var trie = Trie.of([u32(0x1), 0x2].map(lot => Deed { lot, owner: "x".repeat(2_000_000) }))
-  build_time = Clock.monotonic() - started
+  var trie = Trie<Title<u32>>.new()
+  build_time = time_of(() => {
+    trie = Trie.of([u32(0x1), 0x2].map(lot => Title { lot, owner: "x".repeat(2_000_000) }))
+  })
 
   for lot in [u32(0x3), 0x10] {
-    small = Deed { lot, owner: "Ada" }
+    small = Title { lot, owner: "Ada" }
     quickest = quickest_of(10, () => {
       if not (trie.insert(small) and trie.remove(small)) { panic("lot {lot} wasn't removed") }
     })
