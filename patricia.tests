@@ -1,7 +1,7 @@
 import random
 import ./tests/helpers/records { Entry }
 import ./tests/helpers/subsets { subset_of }
-import ./tests/helpers/titles { Title, ada, grace }
+import ./tests/helpers/titles { Title, ada, grace, root_text_of_four, the_four }
 import ./tests/helpers/verifying { absence_from }
 
 test "a trie has the same records as a plain Set" (entries: List<Entry>, other: Entry) {
@@ -58,6 +58,21 @@ test "a root is read back from its text, and other text is refused" (entries: Li
   text = "{root}"
   expect Root<Entry>.read(text) == root and Root<Entry>.read(text.upper_ascii()) == root
   expect Root<Entry>.read(each("", text[2..], text[1..], text + "00", "g" + text[1..])) is none
+}
+
+test "a root is read in mixed case, but with nothing around its digits" {
+  text = root_text_of_four
+  expect Root<Title>.read(text[..32].upper_ascii() + text[32..]) == the_four().root()
+  expect Root<Title>.read(each("0x{text}", "0x{text[2..]}", " {text}", "{text}\n")) is none
+}
+
+test "an insert in a copy of a trie leaves the original as it was" {
+  original = the_four()
+  var grown = copy original
+  expect grown.insert(Title { lot: 19, owner: "Alan" })
+  expect grown.size == 5
+  expect "{grown.root()}" == "1679cd76d6621227765e7840ed2dffab9bf99d128c5136b8c655feb3e22952be"
+  expect original.size == 4 and "{original.root()}" == root_text_of_four
 }
 
 fn steps_of(answer: Proof) -> List<Step> {
@@ -154,6 +169,16 @@ test "an exclusion from someone's empty trie doesn't make a registry look empty"
   absent = absence_from(empty, ada)
   expect empty.root().gap(absent) == Gap { obstacle: :empty_trie, depth: 0 }
   expect ada_and_grace().root().gap(absent) is none
+}
+
+test "a path that runs out at a branch of another type's trie ends at an empty slot" {
+  published = "56dee2aae5dba994f271a4095a8dfe0334db07f54d03b17256f00e08fab9b889"
+  trie = Trie<u16>.of([0xab00, 0xab10])
+  expect "{trie.root()}" == published
+
+  root = Root<u8>.read(published) else panic("that's a root")
+  :exclusion(exclusion) = trie.proof_for(0xab20) else panic("0xab20 is absent")
+  expect root.gap(root.verify_exclusion(0xab, exclusion)) == Gap { obstacle: :empty_slot, depth: 2 }
 }
 
 data Reply is Json, Bytes { root: Root<Entry>, answer: Proof }

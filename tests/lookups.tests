@@ -41,6 +41,36 @@ test "a list that's short, or has a stranger, a repeat or another lot, is reject
   expect confirm(the_four(), lot(17), [ada, bob, grace]) fails :record_doesnt_match
 }
 
+test "a repeat is reported first, then another lot, and only then a wrong root" {
+  empty = Trie<Title>.new().root()
+  shown = the_four().lookup_proof(lot(17))
+  expect empty.verify_lookup(lot(17), [grace, ada, ada], shown) fails :repeated_record
+  expect empty.verify_lookup(lot(17), [grace, ada], shown) fails :record_doesnt_match
+  expect empty.verify_lookup(lot(17), [ada], shown) fails :wrong_hash
+}
+
+test "a repeat is found even if its key is far longer than the others" {
+  long = Title { lot: 17, owner: "x".repeat(100_000) }
+  titles = [long] + List.filled_by(1000, n => Title { lot: 17, owner: "Owner {n}" }) + [long]
+  trie = Trie.of(titles)
+  expect trie.size == 1001
+  expect "{trie.root()}" == "27643516f0f7db98da4a0f575a23ba18b13d565ccd741683f85373df72480152"
+  expect confirm(trie, lot(17), titles) fails :repeated_record
+  confirm(trie, lot(17), titles[1..])
+}
+
+test "two Unicode spellings of one name are two records" {
+  composed = Title { lot: 17, owner: "Zo\u{eb}" }
+  decomposed = Title { lot: 17, owner: "Zoe\u{308}" }
+  trie = Trie.of([composed, decomposed])
+  expect trie.size == 2
+  expect "{trie.root()}" == "5b2ca9942e5af4f4903c6388af61c647784724686b3fb892818fba684cbb6708"
+
+  asked = Question<Title>.of(u32(17), composed.owner)
+  confirm(trie, asked, [composed])
+  expect confirm(trie, asked, [decomposed]) fails :record_doesnt_match
+}
+
 test "the empty list verifies wherever the path leaves the trie, and no other list does" {
   expect the_four().lookup_proof(lot(19)).steps.last() is some(:branch(_))
   expect the_four().lookup_proof(lot(256)).steps.last() is some(:extension(_, _))
@@ -204,6 +234,15 @@ test "a proof of no match with a step or a leaf to spare is rejected" {
   steps = the_four().lookup_proof(asked).steps
   spare = each(LookupProof { steps: steps + [steps[0]] }, LookupProof { steps, other_leaf: [1] })
   expect root_of_four().verify_lookup(asked, [], spare) fails :too_many_steps
+}
+
+test "a proof whose other leaf is cut short, or left out, is rejected" {
+  shown = the_four().lookup_proof(lot(4097))
+  other = shown.other_leaf else panic("the path ends at Edsger's leaf")
+  cut_short = LookupProof { steps: shown.steps, other_leaf: other[..other.size - 1] }
+  left_out = LookupProof { steps: shown.steps }
+  expect root_of_four().verify_lookup(lot(4097), [], cut_short) fails :wrong_hash
+  expect root_of_four().verify_lookup(lot(4097), [], left_out) fails :wrong_list
 }
 
 test "a leaf's hash alone doesn't show that it's no match" {
