@@ -1,5 +1,6 @@
 // Walks up and down a tree while changing it. The nodes above are kept in a list, and not on the
 // stack, since whoever sends a lookup's list chooses how deep its tree is.
+// Adding and hashing both go by a cursor.
 
 part of tree
 
@@ -72,35 +73,6 @@ pub fn Cursor.new(take tree: Tree) -> Cursor {
   claim result.leaf_count() == leaf_count(old tree)
 
   Cursor { above: [], trail: [], here: tree }
-}
-
-// Adds a path, and returns false if it was already there. The cursor stays where the path left the
-// tree, since the next one often starts the same way.
-pub fn Cursor.add(edit self, path: [Nibble]) -> Bool {
-  spec is_apart = every query: Query {
-    if (old self).holds(query.path) { not nest(query.path, path) }
-  }
-
-  claim result == not (old self).holds(path)
-  claim every query: Query {
-    @holds(query.path) == (query.path == path or (old self).holds(query.path))
-  }
-
-  claim @leaf_count() == (old self).leaf_count() + if result { 1 } else { 0 }
-  claim if is_apart { paths_overlap never called }
-  claim never panics except [paths_overlap]
-  claim terminates
-
-  @follow(path)
-  rest = path[@trail.size..]
-  if has(@here, rest) { return false }
-  proof if @here is some(node) and node.overlaps(rest) {
-    other = Query { path: @trail + outer_path(node, false) }
-    prove (old self).holds(other.path) and nest(other.path, path)
-  }
-
-  @here = with_path(@here.take(), rest)
-  true
 }
 
 // Goes to the node where the path ends or diverges.
@@ -185,74 +157,5 @@ fn Cursor.up(edit self) {
       @trail.truncate(@trail.size - 1)
       @here = boxed(:branch(children))
     }
-  }
-}
-
-// Hashes the nodes that have changed, from the bottom up, and returns the whole tree.
-pub fn Cursor.finish(take self) -> Tree {
-  claim is_hashed(result)
-  claim every query: Query { holds(result, query.path) == (old self).holds(query.path) }
-  claim leaf_count(result) == (old self).leaf_count()
-  claim terminates
-
-  var cursor = take self
-  while edit cursor.here is some(node) {
-    invariant every query: Query { cursor.holds(query.path) == (old self).holds(query.path) }
-    invariant cursor.leaf_count() == (old self).leaf_count()
-    decreases cursor.moves_left()
-
-    if node.way_to_unhashed_child() is some(nibble) {
-      cursor.down(nibble)
-      continue
-    }
-
-    node.cache_digests()
-    if cursor.above.is_empty() { break }
-    cursor.up()
-  }
-
-  take cursor.here
-}
-
-// `finish` goes down to each unhashed node once, and up from it once.
-spec fn Cursor.moves_left(self) -> Int {
-  @above.sum(parent => parent.moves_left())
-    + if @here is some(node) { node.moves_below() } else { 0 }
-}
-
-spec fn Parent.moves_left(self) -> Int {
-  claim result >= 1
-
-  1 + if self is :branch(others, _) { others.sum(slot => moves_into(slot)) } else { 0 }
-}
-
-spec fn moves_into(slot: Tree) -> Int {
-  claim result >= 0
-
-  if slot is some(node) and not node.is_hashed() { 2 + node.moves_below() } else { 0 }
-}
-
-spec fn Node.moves_below(self) -> Int {
-  claim result >= 0
-
-  match @shape {
-    :leaf(_) => 0
-    :extension(_, child) => if child.is_hashed() { 0 } else { 2 + child.moves_below() }
-    :branch(children) => children.sum(slot => moves_into(slot))
-  }
-}
-
-fn Node.way_to_unhashed_child(self) -> Nibble? {
-  claim if result is some(nibble) {
-    @child(nibble) is some(child) and child.cached is none
-  } else {
-    has_hashed_children(@shape)
-  }
-
-  match @shape {
-    :leaf(_) => none
-    :extension(run, child) => if child.cached is none { run[0] } else { none }
-    :branch(children) =>
-      Nibble(try children.find_where(slot => slot is some(child) and child.cached is none))
   }
 }
