@@ -103,5 +103,5 @@ pub fn Batch.finish(take self) -> (Tree, Size) {
 
   proof counting.only_repeats_are_lost(@added, @offered)
   Batch { cursor, size, .. } = take self
-  (cursor.finish(), size)
+  (cursor.into_hashed_tree(), size)
 }

@@ -140,7 +140,7 @@ pub fn Trie.insert(edit self, record: T) -> Bool {
   proof overlap.a_key_never_overlaps(record, path)
   var cursor = Cursor(@tree.take())
   _ = cursor.add(path)
-  @tree = cursor.finish()
+  @tree = cursor.into_hashed_tree()
   @size += 1
   true
 }
@@ -157,7 +157,7 @@ pub fn Trie.remove(edit self, record: T) -> Bool {
 
   path = path_of(record)
   if not tree.has(@tree, path) { return false }
-  @tree = Cursor(tree.without_path(@tree.take(), path)).finish()
+  @tree = tree.hashed(tree.without_path(@tree.take(), path))
   @size -= 1
   true
 }

@@ -15,16 +15,18 @@ pub type Tree = Box<Node>?
 // A leaf has the rest of one path, and an extension has a run that all the paths below it share.
 pub type Shape = leaf(List<Nibble>) | extension(List<Nibble>, Box<Node>) | branch(List<Tree>)
 
-// A new node has no cached digest until `Cursor.finish`, so a batch of inserts hashes it only once.
+// A new node has no cached digest until its tree is hashed, so a batch hashes it only once.
 // A leaf caches the digest of its rest too, or each query that ended there would hash its record.
 pub type Node { pub readonly shape: Shape, cached: Digest? = none, cached_rest: Digest? = none }
-  claim is_compact(@shape)
+  claim is_in_normal_form(@shape)
   claim if @cached is some(digest) { digest == hash_of(step_of(@shape)) }
   claim if @cached is not none { has_hashed_children(@shape) }
   claim if @cached_rest is some(digest) { @shape is :leaf(rest) and digest == hash_of(rest) }
 
-// An extension leads to a branch, so that each set of paths has just one tree.
-pub spec fn is_compact(shape: Shape) -> Bool {
+// The nodes that the package builds. Beyond the spec's rule, which is `Step.is_well_formed`, an
+// extension leads to a branch, so that each set of paths has just one tree. A verifier doesn't ask
+// that, and a step doesn't show it.
+pub spec fn is_in_normal_form(shape: Shape) -> Bool {
   match shape {
     :leaf(_) => true
     :extension(run, child) => run.size > 0 and child.shape is :branch(_)
@@ -42,13 +44,13 @@ pub fn Node.stem(self) -> [Nibble] {
 }
 
 fn boxed(take shape: Shape) -> Box<Node> {
-  proved require is_compact(shape)
+  proved require is_in_normal_form(shape)
 
   Box.of(Node { shape })
 }
 
-// Puts a run of nibbles above a branch.
-fn extended(run: [Nibble], take branch: Box<Node>) -> Box<Node> {
+// Puts a new extension over a branch, or returns the bare branch if the run is empty.
+fn extension_over(run: [Nibble], take branch: Box<Node>) -> Box<Node> {
   proved require branch.shape is :branch(_)
 
   if run.is_empty() { branch } else { boxed(:extension(copy run, branch)) }

@@ -82,8 +82,6 @@ fn uncached_count(node: Node) -> Int {
   below + Int(node.cached is none)
 }
 
-fn hashed(take top: Box<Node>) -> Box<Node> { Cursor(top).finish() else panic("it has a node") }
-
 // A missed digest would be a panic, and one that was dropped needlessly would be hashed again.
 test "every digest is cached, and an insert drops only those on its path" {
   var top = hex_tree(["abcd", "abc1", "a000"]) else panic("it has three keys")
@@ -94,7 +92,7 @@ test "every digest is cached, and an insert drops only those on its path" {
   while not cursor.above.is_empty() { cursor.up() }
   top = cursor.here else panic("it has four keys")
   expect uncached_count(top) == 4  // The top extension, its branch and the new leaf's two.
-  top = hashed(top)
+  top = hashed(top) else panic("it still has four keys")
   expect uncached_count(top) == 0
 }
 
@@ -106,8 +104,7 @@ test "a removal drops only the digests on its path, and those of a leaf that mov
     ("a000", 1),  // Just the extension, which now leads to the lower branch.
     ("ab1d", 2),  // The last leaf's two.
   ] {
-    top = hashed(top)
-    top = without_path(top, hex_path(gone)) else panic("abcd is left")
+    top = without_path(hashed(top), hex_path(gone)) else panic("abcd is left")
     expect uncached_count(top) == dropped
   }
 }

@@ -38,12 +38,12 @@ pub fn Cursor.add(edit self, path: [Nibble]) -> Bool {
     prove (old self).holds(other.path) and nest(other.path, path)
   }
 
-  @here = with_path(@here.take(), rest)
+  @here = add_at_top(@here.take(), rest)
   true
 }
 
-// Returns a tree that has `path` as well, which has to leave this one at its top node.
-fn with_path(take tree: Tree, path: [Nibble]) -> Box<Node> {
+// Adds a leaf for a path that leaves the tree at its top node. It never goes further down.
+fn add_at_top(take tree: Tree, path: [Nibble]) -> Box<Node> {
   proved require not holds(tree, path)
   proved require if tree is some(top) { Visit { node: top, rest: path }.next() is none }
 
@@ -65,7 +65,7 @@ fn with_path(take tree: Tree, path: [Nibble]) -> Box<Node> {
     }
     :extension(run, child) => {
       at = first_difference(path, run)
-      fork(path, at, run[at], extended(run[at + 1..], child))
+      fork(path, at, run[at], extension_over(run[at + 1..], child))
     }
     :branch(children) => {
       nibble = path.first() else paths_overlap()
@@ -95,5 +95,5 @@ fn fork(path: [Nibble], at: Size, other_nibble: Nibble, take other: Box<Node>) -
   var children = List<Tree>.filled(16, none)
   children[path[at]] = boxed(:leaf(copy path[at + 1..]))
   children[other_nibble] = other
-  extended(path[..at], boxed(:branch(children)))
+  extension_over(path[..at], boxed(:branch(children)))
 }

@@ -8,7 +8,7 @@ part of tree
 // there.
 pub type Cursor { above: List<Parent>, trail: List<Nibble>, here: Tree }
   claim @trail == trail_of(@above)
-  claim every parent in @above { parent.is_compact() }
+  claim every parent in @above { parent.is_in_normal_form() }
   claim every at in 1..@above.size {
     @above[at - 1] is :branch(_, _) or @above[at] is :branch(_, _)
   }
@@ -19,7 +19,7 @@ pub type Cursor { above: List<Parent>, trail: List<Nibble>, here: Tree }
 // A node without the child that the cursor went down to. A branch says which slot that was in.
 type Parent = extension(List<Nibble>) | branch(List<Tree>, Nibble)
 
-spec fn Parent.is_compact(self) -> Bool {
+spec fn Parent.is_in_normal_form(self) -> Bool {
   match self {
     :extension(run) => run.size > 0
     :branch(others, nibble) =>
@@ -48,7 +48,7 @@ spec fn trail_of(above: [Parent]) -> List<Nibble> {
 
 // Whether the path is below one of the parents' other children.
 spec fn holds_aside(above: [Parent], path: [Nibble]) -> Bool {
-  claim if result and every parent in above { parent.is_compact() } {
+  claim if result and every parent in above { parent.is_in_normal_form() } {
     not trail_of(above).is_prefix_of(path)
   }
 

@@ -93,8 +93,17 @@ pub fn Node.digest_after(self, depth: Int) -> Digest {
 
 // ## Hashing what has changed
 
+// Returns the same tree, with a digest for each node that had none.
+pub fn hashed(take tree: Tree) -> Tree {
+  claim is_hashed(result)
+  claim every query: Query { holds(result, query.path) == holds(old tree, query.path) }
+  claim leaf_count(result) == leaf_count(old tree)
+
+  Cursor(tree).into_hashed_tree()
+}
+
 // Hashes the nodes that have changed, from the bottom up, and returns the whole tree.
-pub fn Cursor.finish(take self) -> Tree {
+pub fn Cursor.into_hashed_tree(take self) -> Tree {
   claim is_hashed(result)
   claim every query: Query { holds(result, query.path) == (old self).holds(query.path) }
   claim leaf_count(result) == (old self).leaf_count()
@@ -144,7 +153,7 @@ fn Node.cache_digests(edit self) {
   @cached = hash(@step())
 }
 
-// `finish` goes down to each unhashed node once, and up from it once.
+// Hashing goes down to each unhashed node once, and up from it once.
 spec fn Cursor.moves_left(self) -> Int {
   @above.sum(parent => parent.moves_left())
     + if @here is some(node) { node.moves_below() } else { 0 }

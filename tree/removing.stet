@@ -2,7 +2,7 @@
 
 part of tree
 
-// Returns a tree that has every path but `path`.
+// Returns a tree that has every path but `path`. The nodes on the way down have to be hashed again.
 // allow(deep-input): only a publisher calls it, on a tree of its own records.
 pub fn without_path(take tree: Tree, path: [Nibble]) -> Tree {
   claim every query: Query {
@@ -24,7 +24,7 @@ pub fn without_path(take tree: Tree, path: [Nibble]) -> Tree {
         (query.path == path) == (run.is_prefix_of(query.path) and query.path[run.size..] == rest)
       }
 
-      prefixed(run, try without_path(child, rest))
+      lengthen_stem(run, try without_path(child, rest))
     }
     :branch(children) => {
       nibble = path.first() else return boxed(:branch(children))
@@ -34,14 +34,14 @@ pub fn without_path(take tree: Tree, path: [Nibble]) -> Tree {
 
       var shrunk = children
       shrunk[nibble] = without_path(shrunk[nibble].take(), path[1..])
-      joined(shrunk)
+      branch_or_only_child(shrunk)
     }
   }
 }
 
 // Returns the tree that has these children. A lone child takes its branch's place, since a branch
 // of one would give the set a second root, and the verifier would reject each proof through it.
-fn joined(take children: List<Tree>) -> Tree {
+fn branch_or_only_child(take children: List<Tree>) -> Tree {
   proved require children.size == 16
 
   claim every query: Query {
@@ -53,11 +53,12 @@ fn joined(take children: List<Tree>) -> Tree {
 
   if children.count(child => child is not none) >= 2 { return boxed(:branch(children)) }
   at = try children.find_where(child => child is not none)
-  prefixed([Nibble(at)], try children[at].take())
+  lengthen_stem([Nibble(at)], try children[at].take())
 }
 
-// Puts a run of nibbles at the start of each of a node's paths.
-fn prefixed(run: [Nibble], take node: Box<Node>) -> Box<Node> {
+// Puts a run of nibbles at the start of each of a node's paths. A leaf or an extension takes it
+// into its own stem. A branch has none, so it gets an extension over it.
+fn lengthen_stem(run: [Nibble], take node: Box<Node>) -> Box<Node> {
   claim every query: Query {
     result.holds(query.path)
       == (run.is_prefix_of(query.path) and (old node).holds(query.path[run.size..]))
@@ -67,6 +68,6 @@ fn prefixed(run: [Nibble], take node: Box<Node>) -> Box<Node> {
   match take shape {
     :leaf(rest) => boxed(:leaf(run + rest))
     :extension(rest, child) => boxed(:extension(run + rest, child))
-    :branch(children) => extended(run, Box.of(Node { shape: :branch(children), cached }))
+    :branch(children) => extension_over(run, Box.of(Node { shape: :branch(children), cached }))
   }
 }

@@ -11,7 +11,7 @@ pub fn hex_path(hex: Str) -> List<Nibble> {
 pub fn tree_of(paths: [List<Nibble>]) -> Tree {
   var cursor = Cursor(none)
   for path in paths { _ = cursor.add(path) }
-  cursor.finish()
+  cursor.into_hashed_tree()
 }
 
 pub fn hex_tree(hex_paths: [Str]) -> Tree { tree_of(hex_paths.map(hex_path)) }
