@@ -2,8 +2,14 @@
 //
 // Each line for Keyed says what a value's bytes are, and how to write them. proofs/key_laws.stet
 // says why they can't be taken for another value's, and README.md describes the format in words.
+//
+// Two other jobs have to walk a type in the same way as its key does, and each has a part in
+// keyed/: refusing a type whose key would be unsound, and naming types so that a question can be
+// checked.
 
-import type_parts { Array, Refused }
+part keyed/refusals, keyed/type_names
+
+import type_parts { Array }
 import ./canonical { Canonical }
 
 // The members are internal, since a key that was written by hand could give two records one key.
@@ -16,10 +22,14 @@ pub trait Keyed reads {
 
   internal put_key(self, edit out: List<u8>) uses nothing
 
+  // ## For keyed/refusals.stet
+
   // Follows the type from form to form, and returns the name of the first one that comes round
   // again. `passed` has the full names of those so far. It stops at a type that only holds others,
   // such as a List, since only a value can say whether that ends.
   internal repeated_form(edit _passed: Set<Text>) -> Str? uses nothing { none }
+
+  // ## For keyed/type_names.stet
 
   // The fields' types, if a key is just those fields' keys in order.
   internal field_types() -> List<FieldType>? uses nothing { none }
@@ -27,10 +37,6 @@ pub trait Keyed reads {
   // The full name of the type that a wrapper has the key of.
   internal type_beneath() -> Text? uses nothing { none }
 }
-
-// The full names of a field's type, and of the one that its declaration gives. They differ if the
-// field has its own `where`, which makes it a refined type that no code can name.
-pub data FieldType { exact: Text, written: Text }
 
 pub fn key<T: Keyed>(record: T) -> List<u8> {
   var out = List<u8>()
@@ -149,18 +155,6 @@ every Canonical of Keyed is Keyed {
   }
 }
 
-// Stops the build if a key would go round from form to form for ever.
-fn check_forms<T: Keyed>() -> Bool {
-  var passed = Set<Text>()
-  if T.repeated_form(edit passed) is some(name) {
-    fail Refused {
-      message: "{name}'s canonical form has to be of another type, which doesn't lead back to it.",
-    }
-  }
-
-  true
-}
-
 // ## Types that are made of parts
 
 every record of Keyed is Keyed {
@@ -179,54 +173,7 @@ every record of Keyed is Keyed {
     for part in Self { self[part].put_key(edit out) }
   }
 
-  fn field_types() -> List<FieldType>? {
-    (record_name, _) = Self.facts.full_name.cut('<')
-    var fields = List<FieldType>()
-    for part<F> in Self {
-      // A field's own refined type is named as in "Title~lot", before any arguments.
-      exact = name_of<F>()
-      is_its_own = exact.cut('<').0 == "{record_name}~{part.name}"
-      beneath = if is_its_own { F.type_beneath() } else { none }
-      fields.push(FieldType { exact, written: beneath else exact })
-    }
-
-    fields
-  }
-}
-
-pub fn part_types<R: record of Keyed>() -> List<Text> {
-  var names = List<Text>()
-  for _<F> in R { names.push(name_of<F>()) }
-  names
-}
-
-// A Str is named as a Text, since that's how a literal is passed, and the two have the same keys.
-fn name_of<T: Keyed>() -> Text {
-  name = name_in<Named<T>>()
-  if name == name_in<Named<Str>>() { name_in<Named<Text>>() } else { name }
-}
-
-// Only a type with a shape can be asked its full name, but that includes its arguments' names.
-data Named<T> {}
-
-fn name_in<R: record of Keyed>() -> Text {
-  (_, argument) = R.facts.full_name.cut('<')
-  argument?.strip_suffix(">") else panic("a Named's full name ends with its argument's")
-}
-
-// Stops the build if the fields that a key is made of aren't the ones that `==` compares.
-fn check_record<R: record of Keyed>() -> Bool {
-  if not R.facts.skipped.is_empty() {
-    fail Refused { message: "{R.facts.name} skips a field, so unequal records would share a key." }
-  }
-
-  if R.facts.has_line<Equal>() {
-    fail Refused {
-      message: "{R.facts.name} has its own `equals`, so it needs a line for Canonical.",
-    }
-  }
-
-  true
+  fn field_types() -> List<FieldType>? { field_types_of<Self>() }
 }
 
 every variant of Keyed is Keyed {

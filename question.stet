@@ -2,7 +2,7 @@
 // order, so the records that match are those whose keys start with the values' keys.
 
 import type_parts { Refused }
-import ./keyed { FieldType, Keyed }
+import ./keyed { Keyed }
 import ./nibbles { Nibble }
 
 // `count` tells two questions apart where one has a further value whose key is empty.
@@ -33,22 +33,13 @@ fn check_question<T: Keyed, A: record of Keyed>() -> Bool {
     message: "A lookup has to be in a record or a tuple that has no canonical form.",
   }
 
-  values = keyed.part_types<A>()
-  if not are_leading(values, fields) {
+  values = keyed.value_types<A>()
+  if not keyed.are_leading(values, fields) {
     written = fields.map(field => field.written)
     fail Refused {
       message: "A question's values have to have just the types of the leading fields, in order. "
         + "The values are ({values.join(", ")}), and the fields are ({written.join(", ")}).",
     }
-  }
-
-  true
-}
-
-fn are_leading(values: [Text], fields: [FieldType]) -> Bool {
-  if not 1 <= values.size <= fields.size { return false }
-  for at, value in values {
-    if value != fields[at].exact and value != fields[at].written { return false }
   }
 
   true
