@@ -6,7 +6,7 @@ import json { Json }
 import ./nibbles { Nibble }
 import ./step { Digest, Step, hash, hash_of }
 import ./tree { Node, Tree, Visit, step_of }
-import ./verifier { link_of }
+import ./verifier { flaw_in, link_of }
 
 // The steps go down from the root, and stop above the first node whose records all match, or at the
 // one where the question's path leaves the trie. If that's a leaf, a hash can't show that it
@@ -140,7 +140,7 @@ pub fn check(root: Digest, shown: LookupProof, prefix: [Nibble], listed: Tree)
   claim succeeds == accepts(root, shown, prefix, listed)
 
   if listed is some(top) and not top.stem().starts_with(prefix) { fail :record_doesnt_match }
-  stop = follow(root, shown.steps, prefix) else {
+  stop = find_stop(root, shown.steps, prefix) else {
     if shown.other_leaf is not none { fail :too_many_steps }
     if listed is not none { fail :wrong_list }
     return
@@ -159,7 +159,7 @@ pub fn check(root: Digest, shown: LookupProof, prefix: [Nibble], listed: Tree)
 data Stop { digest: Digest, rest: [Nibble] }
 
 // Returns none if the prefix leaves the trie at the last step.
-fn follow(root: Digest, steps: [Step], prefix: [Nibble]) -> Stop? fails LookupRejection {
+fn find_stop(root: Digest, steps: [Step], prefix: [Nibble]) -> Stop? fails LookupRejection {
   claim match ending(root, steps, prefix) {
     :broken => fails
     :gap => succeeds and result is none
@@ -183,8 +183,12 @@ fn follow(root: Digest, steps: [Step], prefix: [Nibble]) -> Stop? fails LookupRe
         ending(stop.digest, steps[at..], stop.rest)
       }
 
-    if hash(step) != stop.digest { fail :wrong_hash }
-    if not step.is_compact() or (at > 0 and step is :empty) { fail :malformed_step }
+    match flaw_in(step, stop.digest, is_top: at == 0) {
+      some(:wrong_hash) => fail :wrong_hash
+      some(:malformed_step) => fail :malformed_step
+      none => {}
+    }
+
     if is_spare(step, stop.rest) { fail :too_many_steps }
     link = link_of(step, stop.rest) else {
       if at + 1 < steps.size { fail :too_many_steps }

@@ -38,6 +38,19 @@ pub spec fn verdict(expected: Digest, steps: [Step], path: [Nibble]) -> Bool? {
   step is :leaf(digest) and digest == hash_of<List<Nibble>>(path)
 }
 
+// What can be wrong with one step, in any kind of proof. Each kind has its own type of rejection.
+pub type Flaw = wrong_hash | malformed_step
+
+// Checks a step against the digest that the root or the step before it gives.
+pub fn flaw_in(step: Step, expected: Digest, is_top: Bool) -> Flaw? {
+  if hash(step) != expected { return :wrong_hash }
+  if not step.is_compact() { return :malformed_step }
+
+  // Only a whole trie can be empty. An empty child would be reported as an empty set.
+  if step is :empty and not is_top { return :malformed_step }
+  none
+}
+
 // The node that a path goes on to, and how many nibbles that takes.
 pub data Link { digest: Digest, size: Size }
 
@@ -78,11 +91,12 @@ pub fn find_gap(root: Digest, steps: [Step], path: [Nibble]) -> Gap? fails Rejec
         verdict(expected, steps[at..], path[depth..])
       }
 
-    if hash(step) != expected { fail :wrong_hash }
-    if not step.is_compact() { fail :malformed_step }
+    match flaw_in(step, expected, is_top: at == 0) {
+      some(:wrong_hash) => fail :wrong_hash
+      some(:malformed_step) => fail :malformed_step
+      none => {}
+    }
 
-    // Only a whole trie can be empty. An empty child would be reported as an empty set.
-    if at > 0 and step is :empty { fail :malformed_step }
     link = link_of(step, path[depth..]) else {
       if at + 1 < steps.size { fail :too_many_steps }
       return gap_at(step, path, depth)
