@@ -6,11 +6,12 @@ pub module
 import bytes { Bytes }
 import codec
 import json { Json }
-import ./batch { Batch }
+import ./batch
 import ./canonical
 import ./keyed
 import ./lookup
 import ./nibbles
+import ./paths { has_no_repeats, path_of }
 import ./proofs/overlap { stands_apart }
 import ./question
 import ./step
@@ -103,25 +104,7 @@ pub fn Trie.of(records: [T]) -> Trie<T> {
   claim result.size <= records.size and (result.size == records.size) == has_no_repeats(records)
   claim result.has_only_keys()
 
-  var listed = Batch(records.size)
-  for at, record in records {
-    invariant listed.count == records.size and has_paths_of(listed.offered, records[..at])
-
-    path = path_of(record)
-    proof overlap.a_key_never_overlaps(record, path)
-    listed.offer(at, path)
-  }
-
-  listed.sort_waiting()
-  while listed.next_waiting() is some(at) {
-    decreases listed.waiting_count()
-
-    path = path_of(records[at])
-    proof overlap.a_key_never_overlaps(records[at], path)
-    listed.add_waiting(path)
-  }
-
-  (top, size) = listed.finish()
+  (top, size) = batch.tree_of(records)
   Trie { tree: top, size }
 }
 
@@ -265,26 +248,6 @@ pub fn Root.found(self, asked: Question<T>, verified: Found<T>) -> [T]? {
     reveal verified.records
   } else {
     none
-  }
-}
-
-internal fn path_of<T: Keyed>(record: T) -> List<Nibble> {
-  claim overlap.is_path_of(result, record)
-
-  nibbles.split(keyed.key(record))
-}
-
-spec fn has_paths_of<T: Keyed>(paths: [List<Nibble>], records: [T]) -> Bool {
-  paths.size == records.size and every at, path in paths {
-    path_of(records[at]) returns _
-      and path == path_of(records[at])
-      and overlap.is_path_of(path, records[at])
-  }
-}
-
-internal spec fn has_no_repeats<T: Keyed>(records: [T]) -> Bool {
-  every j in 0..records.size {
-    every i in 0..j { path_of(records[i]) != path_of(records[j]) }
   }
 }
 

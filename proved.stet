@@ -4,6 +4,7 @@
 import time
 import uuid
 import ./keyed { Keyed }
+import ./paths { has_no_repeats, path_of }
 import ./patricia { ExclusionProof, InclusionProof, LookupProof, Question, Root, Step, Trie }
 import ./proofs/completeness
 import ./proofs/consistency
@@ -99,9 +100,7 @@ pub proof fn so_are_those_of_records_with_floats(a: Readings, b: Readings) {
 }
 
 proof fn paths_are_equal_exactly_when_records_are(a: Sample, b: Sample) {
-  claim if patricia.path_of(a) returns first and patricia.path_of(b) returns second {
-    (first == second) == (a == b)
-  }
+  claim if path_of(a) returns first and path_of(b) returns second { (first == second) == (a == b) }
 
   key_laws.keys_follow_equality(a, b)
 }
@@ -112,7 +111,7 @@ pub proof fn a_trie_has_just_its_records(records: List<Sample>, record: Sample) 
   claim if Trie.of(records) returns trie { trie.has(record) == records.has(record) }
 
   prove every other in records {
-    if patricia.path_of(other) returns first and patricia.path_of(record) returns second {
+    if path_of(other) returns first and path_of(record) returns second {
       (first == second) == (other == record)
     }
   } by {
@@ -141,7 +140,7 @@ pub fn a_removal_leaves_the_root_of_the_rest<T: Keyed + Copy>(
   rest: Trie<T>,
 ) {
   proved require every query: Query {
-    rest.holds(query.path) == (trie.holds(query.path) and query.path != patricia.path_of(record))
+    rest.holds(query.path) == (trie.holds(query.path) and query.path != path_of(record))
   }
 
   claim trie.root() == rest.root()
@@ -166,12 +165,12 @@ pub proof fn a_present_record_has_an_inclusion_proof(trie: Trie<Sample>, record:
       and trie.root().verify_inclusion(record, inclusion) succeeds
   }
 
-  completeness.route_verifies(trie.tree, patricia.path_of(record))
+  completeness.route_verifies(trie.tree, path_of(record))
 }
 
 // The one collision that could spoil it is between this record's path and the leaf's where it ends.
 pub proof fn an_absent_record_has_an_exclusion_proof(trie: Trie<Sample>, record: Sample) {
-  spec path = patricia.path_of(record)
+  spec path = path_of(record)
 
   claim if not trie.has(record) {
     trie.proof_for(record) is :exclusion(exclusion)
@@ -188,7 +187,7 @@ pub proof fn a_forged_proof_takes_a_collision<T: Keyed + Copy>(
   record: T,
   steps: List<Step>,
 ) {
-  spec path = patricia.path_of(record)
+  spec path = path_of(record)
   spec has_collision = soundness.suspects(trie.tree, steps, path).collide()
 
   claim if trie.root().verify_inclusion(record, InclusionProof { steps }) succeeds {
@@ -214,7 +213,7 @@ pub proof fn no_root_shows_a_record_both_present_and_absent<T: Keyed + Copy>(
     consistency.suspects(inclusion.steps, exclusion.steps).collide()
   }
 
-  path = patricia.path_of(record)
+  path = path_of(record)
   consistency.only_one_proof_verifies(root.digest, inclusion.steps, exclusion.steps, path)
 }
 
@@ -236,7 +235,7 @@ pub proof fn no_root_has_two_proofs_of_one_answer<T: Keyed + Copy>(
     is_one_proof
   }
 
-  consistency.only_one_proof_verifies(root.digest, a, b, patricia.path_of(record))
+  consistency.only_one_proof_verifies(root.digest, a, b, path_of(record))
 }
 
 // Whoever verified the value chose `root`, and whoever reads the gap chose `trusted`.
@@ -319,7 +318,7 @@ pub fn a_question_matches_just_an_equal_first_field(id: u64, record: Sample) -> 
 
   asked = Question<Sample>.of(id)
   is_match = asked.matches(record)
-  proof only_its_own_fields_match(id, asked.path, record.id, record, patricia.path_of(record))
+  proof only_its_own_fields_match(id, asked.path, record.id, record, path_of(record))
   is_match
 }
 
@@ -329,7 +328,7 @@ pub fn or_the_first_two(id: u64, name: Text, record: Sample) -> Bool {
   asked = Question<Sample>.of(id, name)
   is_match = asked.matches(record)
   spec leading = (record.id, record.name)
-  proof only_its_own_fields_match((id, name), asked.path, leading, record, patricia.path_of(record))
+  proof only_its_own_fields_match((id, name), asked.path, leading, record, path_of(record))
   is_match
 }
 
@@ -340,7 +339,7 @@ pub fn or_all_of_them(a: Sample, record: Sample) -> Bool {
     a.id, a.name, a.tags, a.corner, a.share, a.tenure, a.balance, a.offsets, a.is_listed, a.grade,
   )
   is_match = asked.matches(record)
-  proof only_its_own_fields_match(a, asked.path, record, record, patricia.path_of(record))
+  proof only_its_own_fields_match(a, asked.path, record, record, path_of(record))
   is_match
 }
 
@@ -353,7 +352,7 @@ pub proof fn the_true_list_verifies<T: Keyed + Copy>(
   claim if Trie.of(records) returns listed
       and trie.root() returns root
       and trie.lookup_proof(asked) returns shown
-      and patricia.has_no_repeats(records)
+      and has_no_repeats(records)
       and lookup_completeness.has_just_the_matches(listed.tree, trie.tree, asked.path) {
     not root.verify_lookup(asked, records, shown) fails
   }
@@ -371,7 +370,7 @@ pub proof fn a_forged_lookup_takes_a_collision<T: Keyed + Copy>(
   shown: LookupProof,
   record: T,
 ) {
-  spec path = patricia.path_of(record)
+  spec path = path_of(record)
   spec listed = Trie.of(records)
   spec said = implied(trie.root().digest, shown, asked.path, listed.tree, path)
 
@@ -393,11 +392,11 @@ pub proof fn a_verified_list_has_only_matches_and_each_once<T: Keyed + Copy>(
   shown: LookupProof,
   record: T,
 ) {
-  spec path = patricia.path_of(record)
+  spec path = path_of(record)
   spec listed = Trie.of(records)
 
   claim if root.verify_lookup(asked, records, shown) succeeds {
-    patricia.has_no_repeats(records) and (asked.matches(record) or not listed.has(record))
+    has_no_repeats(records) and (asked.matches(record) or not listed.has(record))
   }
 
   lookup_soundness.only_matches_are_listed(root.digest, shown, asked.path, listed.tree, path)
@@ -411,7 +410,7 @@ pub proof fn no_lookup_contradicts_an_inclusion_or_an_exclusion<T: Keyed + Copy>
   record: T,
   steps: List<Step>,
 ) {
-  spec path = patricia.path_of(record)
+  spec path = path_of(record)
   spec listed = Trie.of(records)
   spec said = implied(root.digest, shown, asked.path, listed.tree, path)
   spec has_collision = said.suspects_beside(Implied { steps }).collide()
@@ -439,7 +438,7 @@ pub proof fn no_lookup_contradicts_another<T: Keyed + Copy>(
   b: Answer<T>,
   record: T,
 ) {
-  spec path = patricia.path_of(record)
+  spec path = path_of(record)
   spec in_a = Trie.of(a.records)
   spec in_b = Trie.of(b.records)
   spec a_says = implied(root.digest, a.shown, a.asked.path, in_a.tree, path)

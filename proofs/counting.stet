@@ -11,17 +11,17 @@ pub spec fn all_differ(paths: [List<Nibble>]) -> Bool {
 
 pub proof fn only_repeats_are_lost(kept: [List<Nibble>], paths: [List<Nibble>]) {
   require all_differ(kept)
-  require every path in kept { paths.has(path) }, every path in paths { kept.has(path) }
+  require every path in kept { paths.has(path) }
 
   claim kept.size <= paths.size
-  claim (kept.size == paths.size) == all_differ(paths)
+  claim if every path in paths { kept.has(path) } { (kept.size == paths.size) == all_differ(paths) }
 
   if paths.last() is some(last) {
     earlier = paths[..paths.size - 1]
-    if earlier.has(last) {
-      only_repeats_are_lost(kept, earlier)
-    } else if kept.find(last) is some(at) {
+    if not earlier.has(last) and kept.find(last) is some(at) {
       only_repeats_are_lost(kept[..at] + kept[at + 1..], earlier)
+    } else {
+      only_repeats_are_lost(kept, earlier)
     }
   }
 }
