@@ -59,7 +59,7 @@ pub data Scalars {
   id: uuid.Uuid,
 }
 
-pub proof fn so_are_those_of_numbers_times_and_ids(a: Scalars, b: Scalars) {
+pub proof fn keys_of_numbers_times_and_ids_follow_equality(a: Scalars, b: Scalars) {
   claim (patricia.key(a) == patricia.key(b)) == (a == b)
 
   key_laws.keys_follow_equality(a, b)
@@ -69,7 +69,7 @@ pub type Outline = item(u8) | group(List<Outline>)
 pub type Chain = end | link(Frozen<Text>, Box<Chain>)
 pub data Nested { outline: Outline, chain: Chain, name: Str, numbers: [u16] }
 
-pub proof fn so_are_those_of_recursive_types_and_borrows(a: Nested, b: Nested) {
+pub proof fn keys_of_recursive_types_and_borrows_follow_equality(a: Nested, b: Nested) {
   claim (patricia.key(a) == patricia.key(b)) == (a == b)
 
   key_laws.keys_follow_equality(a, b)
@@ -79,13 +79,13 @@ pub proof fn so_are_those_of_recursive_types_and_borrows(a: Nested, b: Nested) {
 pub type Name = Text where it.size <= 1 << 32
 pub data Collections { seen: Set<Name>, owners: Map<u16, Name>, queue: Deque<u32> }
 
-pub proof fn so_are_those_of_collections(a: Collections, b: Collections) {
+pub proof fn keys_of_collections_follow_equality(a: Collections, b: Collections) {
   claim (patricia.key(a) == patricia.key(b)) == (a == b)
 
   key_laws.keys_follow_equality(a, b)
 }
 
-pub proof fn so_are_those_of_floats_but_all_nans_share_one(a: F64, b: F64, c: F32, d: F32) {
+pub proof fn keys_of_floats_follow_equality_but_nans_share_one(a: F64, b: F64, c: F32, d: F32) {
   claim (patricia.key(a) == patricia.key(b)) == (a == b or (a.is_nan() and b.is_nan()))
   claim (patricia.key(c) == patricia.key(d)) == (c == d or (c.is_nan() and d.is_nan()))
 }
@@ -93,7 +93,7 @@ pub proof fn so_are_those_of_floats_but_all_nans_share_one(a: F64, b: F64, c: F3
 pub data Readings { place: u8, values: List<F64>, lowest: F32? }
 
 // Only a record with a NaN in it isn't equal to itself.
-pub proof fn so_are_those_of_records_with_floats(a: Readings, b: Readings) {
+pub proof fn keys_of_records_with_floats_follow_equality(a: Readings, b: Readings) {
   claim if a == a { (patricia.key(a) == patricia.key(b)) == (a == b) }
 
   key_laws.keys_follow_equality(a, b)
@@ -322,7 +322,7 @@ pub fn a_question_matches_just_an_equal_first_field(id: u64, record: Sample) -> 
   is_match
 }
 
-pub fn or_the_first_two(id: u64, name: Text, record: Sample) -> Bool {
+pub fn a_question_matches_just_two_equal_first_fields(id: u64, name: Text, record: Sample) -> Bool {
   claim result == (id == record.id and name == record.name)
 
   asked = Question<Sample>.of(id, name)
@@ -332,7 +332,7 @@ pub fn or_the_first_two(id: u64, name: Text, record: Sample) -> Bool {
   is_match
 }
 
-pub fn or_all_of_them(a: Sample, record: Sample) -> Bool {
+pub fn a_question_of_every_field_matches_just_an_equal_record(a: Sample, record: Sample) -> Bool {
   claim result == (a == record)
 
   asked = Question<Sample>.of(
