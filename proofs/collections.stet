@@ -5,6 +5,7 @@
 
 import ../canonical { Canonical }
 import ../keyed { Keyed, key }
+import ./counting { all_differ }
 import ./key_laws { Lawful, same_key }
 
 pub spec fn entry_encodings<K: Keyed + Key, V: Keyed>(map: Map<K, V>) -> List<List<u8>> {
@@ -19,18 +20,12 @@ pub spec fn is_sorting(form: [List<u8>], keys: [List<u8>]) -> Bool {
   is_permutation(form, keys) and every i in 1..form.size { form[i - 1] <= form[i] }
 }
 
-spec fn has_no_repeats(keys: [List<u8>]) -> Bool {
-  every j in 0..keys.size {
-    every i in 0..j { keys[i] != keys[j] }
-  }
-}
-
 spec fn is_within(a: [List<u8>], b: [List<u8>]) -> Bool {
   every one in a { b.has(one) }
 }
 
 proof fn same_members_are_a_permutation(a: [List<u8>], b: [List<u8>]) {
-  require has_no_repeats(a), has_no_repeats(b)
+  require all_differ(a), all_differ(b)
 
   claim is_permutation(a, b) == (is_within(a, b) and is_within(b, a))
 
@@ -136,7 +131,7 @@ pub proof fn maps_keep_equality<K: Lawful + Key, V: Lawful>(
     entries_follow_equality(k, x, l, y)
   }
 
-  prove has_no_repeats(ours) and has_no_repeats(theirs)  // No two entries have the same name.
+  prove all_differ(ours) and all_differ(theirs)  // No two entries have the same name.
   if a == a {
     prove is_within(ours, theirs) == every k, x in a { b.get(k) is some(y) and x == y }
 

@@ -3,9 +3,9 @@
 
 import ../nibbles { Nibble }
 
-pub spec fn all_differ(paths: [List<Nibble>]) -> Bool {
-  every j in 0..paths.size {
-    every i in 0..j { paths[i] != paths[j] }
+pub spec fn all_differ<T: Equal + Exact>(items: [T]) -> Bool {
+  every j in 0..items.size {
+    every i in 0..j { items[i] != items[j] }
   }
 }
 

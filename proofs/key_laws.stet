@@ -41,78 +41,6 @@ pub proof fn keys_follow_equality<T: Lawful>(a: T, b: T) {
   _ = a.follows_equality(b)
 }
 
-// ## Fixed widths and text
-
-u8 is Lawful {
-  spec fn shows_its_end(self, other: Self, bytes: [u8]) -> Bool {
-    claim if both_start(self, other, bytes) { same_key(self, other) }
-
-    true
-  }
-
-  spec fn follows_equality(self, other: Self) -> Bool {
-    claim if self == self { same_key(self, other) == (self == other) }
-
-    true
-  }
-}
-
-u16 is Lawful {
-  spec fn shows_its_end(self, other: Self, bytes: [u8]) -> Bool {
-    claim if both_start(self, other, bytes) { same_key(self, other) }
-
-    true
-  }
-
-  spec fn follows_equality(self, other: Self) -> Bool {
-    claim if self == self { same_key(self, other) == (self == other) }
-
-    true
-  }
-}
-
-u32 is Lawful {
-  spec fn shows_its_end(self, other: Self, bytes: [u8]) -> Bool {
-    claim if both_start(self, other, bytes) { same_key(self, other) }
-
-    true
-  }
-
-  spec fn follows_equality(self, other: Self) -> Bool {
-    claim if self == self { same_key(self, other) == (self == other) }
-
-    true
-  }
-}
-
-u64 is Lawful {
-  spec fn shows_its_end(self, other: Self, bytes: [u8]) -> Bool {
-    claim if both_start(self, other, bytes) { same_key(self, other) }
-
-    true
-  }
-
-  spec fn follows_equality(self, other: Self) -> Bool {
-    claim if self == self { same_key(self, other) == (self == other) }
-
-    true
-  }
-}
-
-Text is Lawful {
-  spec fn shows_its_end(self, other: Self, bytes: [u8]) -> Bool {
-    claim if both_start(self, other, bytes) { same_key(self, other) }
-
-    true
-  }
-
-  spec fn follows_equality(self, other: Self) -> Bool {
-    claim if self == self { same_key(self, other) == (self == other) }
-
-    true
-  }
-}
-
 // ## Lists and arrays
 
 List<T: Lawful> is Lawful {
@@ -334,6 +262,23 @@ every wrapper of Lawful is Lawful {
     claim if self == self { same_key(self, other) == (self == other) }
 
     for part in Self { _ = self[part].follows_equality(other[part]) }
+    true
+  }
+}
+
+// ## Fixed widths and text
+
+// What's left is u8, u16, u32, u64 and Text, whose keys hold no other type's, and need no steps.
+every other Keyed is Lawful {
+  spec fn shows_its_end(self, other: Self, bytes: [u8]) -> Bool {
+    claim if both_start(self, other, bytes) { same_key(self, other) }
+
+    true
+  }
+
+  spec fn follows_equality(self, other: Self) -> Bool {
+    claim if self == self { same_key(self, other) == (self == other) }
+
     true
   }
 }
