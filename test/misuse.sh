@@ -414,11 +414,6 @@ fn forge(take absent: patricia.Excluded<u8>) -> patricia.Included<u8> { absent }
 fn main() {}
 END
 
-refused 'Calling gap_of' 'has no `gap_of`' <<'END'
-fn peek(verified: patricia.Excluded<u8>) -> patricia.Gap { patricia.gap_of(verified) }
-fn main() {}
-END
-
 while IFS='|' read -r peek reason; do
   refused "Getting at a gap by $peek" "$reason" <<END
 fn peek(verified: patricia.Excluded<u8>) { _ = $peek }
