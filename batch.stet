@@ -37,7 +37,7 @@ pub fn tree_of<T: Keyed>(records: [T]) -> (Tree, Size) {
     batch.add_or_hold_back(at, path)
   }
 
-  late = batch.waiting_shortest_first()
+  late = batch.take_waiting()
   spec offered = batch.offered
   for done, long in late {
     invariant batch.offered == offered and batch.lacks_only(late[done..])
@@ -116,11 +116,12 @@ fn Batch.add_or_hold_back(edit self, at: Size, path: [Nibble]) {
   }
 }
 
-fn Batch.waiting_shortest_first(self) -> List<Waiting> {
-  claim every long in result { long.at < @offered.size }
-  claim if @lacks_only(@waiting) { @lacks_only(result) }
+// Hands over the paths that were held back, shortest first.
+fn Batch.take_waiting(edit self) -> List<Waiting> {
+  claim @offered == old @offered and every long in result { long.at < @offered.size }
+  claim if (old self).lacks_only(old @waiting) { @lacks_only(result) }
 
-  var late = copy @waiting
+  var late = replace(edit @waiting, [])
   late.sort_by_int(long => long.path_size)
   late
 }

@@ -3,7 +3,7 @@ test "paths that are long for their list wait, and go in shortest first" {
   var batch = Batch(100)
   for at, size in sizes { batch.add_or_hold_back(at, List.filled(size, Nibble(at))) }
 
-  order = batch.waiting_shortest_first().map(long => long.at)
+  order = batch.take_waiting().map(long => long.at)
   expect order == [0, 4, 2]
 
   for at in order { batch.add(List.filled(sizes[at], Nibble(at))) }
