@@ -19,8 +19,6 @@ None.
 13. Whatever list I'm sent, in whatever order, I get the right verdict in time roughly in proportion to its keys' size, except that a record whose Sets, Maps or Deques hold each other has its key copied once for each level. `Trie.of` takes such a time too, but a single insert or removal may be slow beside a very large record.
 
 ## Other rules
-- The verifier rejects a proof that has steps after the path's end, an empty node below the top, or a branch that doesn't have 16 slots, even if its hashes match the root.
-- The verifier rejects a lookup proof that has a leaf as a step, that has a step for a node whose records all match, or that has the rest of a key that it doesn't need.
 - A lookup with several faults is rejected for a repeated record first, then for a record that doesn't match, and only then for its proof.
 - A root is read from just its 64 digits, each in upper or lower case, and printed in lower case.
 - Text is keyed by its bytes, as `==` compares it, so two Unicode spellings of one name are two records.
