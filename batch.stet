@@ -30,7 +30,7 @@ pub fn tree_of<T: Keyed>(records: [T]) -> (Tree, Size) {
   var batch = Batch(records.size)
   for at, record in records {
     invariant batch.list_size == records.size and has_paths_of(batch.offered, records[..at])
-    invariant batch.lacks_only(batch.waiting)
+    invariant batch.lacks_only(batch.waiting)  // No path is lost.
 
     path = path_of(record)
     proof overlap.a_key_never_overlaps(record, path)

@@ -20,6 +20,8 @@ pub fn without_path(take tree: Tree, path: [Nibble]) -> Tree {
     :leaf(rest) => if rest == path { none } else { boxed(:leaf(rest)) }
     :extension(run, child) => {
       rest = path.strip_prefix(run) else return boxed(:extension(run, child))
+
+      // Taking `rest` out of the child takes just `path` out of this node.
       prove every query: Query {
         (query.path == path) == (run.is_prefix_of(query.path) and query.path[run.size..] == rest)
       }
